@@ -1,0 +1,47 @@
+// The stalls, which all connections share. A stall lasts as long as somebody is at it.
+import shared_state { SharedState, Table, Visitor }
+import tasks
+import ./command { Name }
+import ./stall { Outbox, Stall, TurnedAway }
+
+const stall_changed = tasks.Notify.new()
+
+pub shared port Market = SharedState<State>
+
+pub type State { stalls: Table<Text, Stall> = Table() }
+
+fn State.visit_tables(edit self, edit visitor: Visitor) { @stalls.visit(edit visitor) }
+
+pub fn new() -> SharedState<State> { shared_state.new(State {}, State.visit_tables) }
+
+// A connection's place at a stall, which is given up however the connection ends.
+pub unique type Place { stall_name: Text, name: Text } cleanup leave(stall_name, name)
+
+pub fn join(stall_name: Name, name: Name) -> Place fails TurnedAway {
+  shared_state.change(Market, (state, tx) => {
+    state.stalls.get_or_insert(stall_name, Stall(stall_name)).join(name)
+    tx.wake_all(changes_at(stall_name))
+  })
+
+  Place { stall_name, name }
+}
+
+fn leave(stall_name: Str, name: Str) {
+  shared_state.change(Market, (state, tx) => {
+    state.stalls.at_to_edit(stall_name).leave(name)
+    if state.stalls.at(stall_name).is_deserted() { state.stalls.remove(stall_name) }
+    tx.wake_all(changes_at(stall_name))
+  })
+}
+
+fn changes_at(stall_name: Str) -> tasks.Notify { stall_changed.derive_from_text(stall_name) }
+
+pub fn Place.changes(self) -> tasks.Notify { changes_at(@stall_name) }
+
+pub fn Place.has_output(self) -> Bool {
+  shared_state.read(Market, state => state.stalls.at(@stall_name).has_output(@name))
+}
+
+pub fn Place.take_outbox(self) -> Outbox {
+  shared_state.change(Market, (state, _) => state.stalls.at_to_edit(@stall_name).take_outbox(@name))
+}

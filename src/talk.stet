@@ -1,0 +1,121 @@
+// Handles one connection: first at the gate, until the player joins a stall, and then at the stall.
+import net
+import tasks
+import server/listener
+import ./command
+import ./market { Place }
+
+const max_line_size = 256
+
+// A player may only listen for a long while, as they wait for the others to finish a round.
+const stall_idle_timeout = 3h
+
+pub const options: listener.Options = listener.Options {
+  idle_timeout: 5m,
+  shutdown_timeout: 4s,
+  files_per_connection: 0,
+  memory_per_connection: 160 << 10,  // A full outbox that's being sent, and another that's filling.
+  limits: tasks.Limits { cpu: :per_slice(10s), memory: 4 << 20 },
+}
+
+const greeting = """
+  Thumping for the Middle
+  Type `join NAME` to play, `join NAME STALL` to meet friends, or `help`.
+  """
+
+const help = """
+  join NAME [STALL]  walk up to a stall
+  help               show this
+  quit               go home
+  """
+
+pub fn handle_connection(edit connection: listener.Connection) {
+  connection.send("{greeting}\n")
+  place = wait_at_gate(edit connection) else return
+  connection.idle_timeout = stall_idle_timeout
+  visit_stall(edit connection, place)
+}
+
+// Returns none if the connection should end instead.
+fn wait_at_gate(edit connection: listener.Connection) -> Place? {
+  loop {
+    connection.mark_idle()
+    line = connection.read_line(max_line_size).utf8_lossy()
+    if line.is_blank() { continue }
+    request = command.parse(line) catch mistake {
+      // This client may be speaking some other protocol.
+      if mistake is :unknown {
+        refuse(edit connection, "That isn't a command. Connect again, and type `join NAME`.")
+        return none
+      }
+
+      refuse(edit connection, mistake.advice)
+      continue
+    }
+
+    match request {
+      :join(name, stall) => {
+        return market.join(stall, name) catch reason {
+          refuse(edit connection, reason.advice)
+          continue
+        }
+      }
+      :help => connection.send("{help}\n")
+      :quit => {
+        connection.send("Goodbye.\n")
+        return none
+      }
+    }
+  }
+}
+
+// No slip of the fingers ends the connection here, since that would cost the player their round.
+fn visit_stall(edit connection: listener.Connection, place: Place) {
+  loop {
+    outbox = place.take_outbox()
+    connection.send(outbox.text)
+    if outbox.is_last { return }
+
+    connection.mark_idle()
+    line = read_line_or_news(edit connection, place) else continue
+    if line.is_blank() { continue }
+    request = command.parse(line) catch mistake {
+      refuse(edit connection, mistake.advice)
+      continue
+    }
+
+    match request {
+      :join(_, _) => refuse(edit connection, "You're at a stall already.")
+      :help => connection.send("{help}\n")
+      :quit => return connection.send("Goodbye.\n")
+    }
+  }
+}
+
+// Returns none if there's something to send first, or if the line was too long.
+fn read_line_or_news(edit connection: listener.Connection, place: Place) -> Text? {
+  line = connection.read_line_or(
+    max_line_size,
+    place.changes(),
+    () => place.has_output(),
+  ) catch :too_long {
+    connection.skip_line()
+    refuse(edit connection, "That line is too long.")
+    return none
+  }
+
+  (try line).utf8_lossy()
+}
+
+fn refuse(edit connection: listener.Connection, advice: Str) { connection.send("! {advice}\n") }
+
+// The listener calls this whenever a connection ends, unless handle_connection returned normally.
+pub fn send_goodbye(socket: net.Conn, reason: listener.EndReason) {
+  match reason {
+    :full => _ = Net.write(socket, "The market is full. Try again later.\n")
+    :draining => _ = Net.write(socket, "The market is closing. Goodbye.\n")
+    :idle => _ = Net.write(socket, "You've been quiet for too long. Goodbye.\n")
+    :too_long => _ = Net.write(socket, "! That line is too long.\n")
+    :stopped(_) | :closed | :aborted => {}
+  }
+}
