@@ -1,0 +1,55 @@
+const ranking_count = 479_001_600
+
+fn heard_that(pairs: [(Melon, Melon)]) -> List<Comparison> {
+  pairs.map(((riper, greener)) => Comparison { riper, greener })
+}
+
+expect count([]).total == ranking_count
+expect count([]).with_rank(each(0, 11), each(1, 6, 12)) == ranking_count / 12
+expect count(heard_that([(0, 1), (0, 1)])).total == ranking_count / 2
+expect count(heard_that([(0, 1), (1, 11)])).total == ranking_count / 6
+expect count(heard_that([(0, 1), (1, 2), (2, 0)])).total == 0
+
+test "the riper of a pair can't be the greenest" {
+  odds = count(heard_that([(11, 4)]))
+  expect odds.with_rank(11, 1) == 0
+  expect odds.with_rank(4, 1) == ranking_count / 12
+}
+
+test "a chain of thumps settles its ends, but a fork doesn't" {
+  expect follows(heard_that([(0, 1), (2, 3), (1, 2)]), Comparison { riper: 0, greener: 3 })
+  expect not follows(heard_that([(0, 1), (1, 2)]), Comparison { riper: 2, greener: 0 })
+  expect not follows(heard_that([(0, 1), (2, 1)]), Comparison { riper: 0, greener: 2 })
+}
+
+const loose_count = 6
+
+type LooseMelon = Int where 0 <= it < loose_count
+
+fn permutations(size: Int) -> List<List<Int>> {
+  if size == 0 { return [[]] }
+  permutations(size - 1)
+    .flat_map(shorter => List.filled_by(size, at => shorter[..at] + [size - 1] + shorter[at..]))
+}
+
+// The six ripest melons are pinned down, which leaves few enough rankings to try one by one.
+test "the counts match trying every ranking" (drawn: [(LooseMelon, LooseMelon); 6], kept: u8) {
+  pairs = drawn[..kept % 7].filter(pair => pair.0 != pair.1)
+  var heard = pairs.map(((riper, greener)) => Comparison { riper, greener })
+  for greener in 0..melon_count - 1 {
+    heard.push(Comparison { riper: max(greener + 1, loose_count), greener })
+  }
+
+  fitting = permutations(loose_count).filter(
+    order => pairs.all(
+      ((riper, greener)) => order[..order.find(riper) else panic("lost")].has(greener)
+    )
+  )
+  odds = count(heard)
+  expect odds.total == fitting.size
+  for melon in 0..loose_count {
+    for at in 0..loose_count {
+      expect odds.with_rank(melon, at + 1) == fitting.count(order => order[at] == melon)
+    }
+  }
+}
