@@ -2,7 +2,9 @@
 //
 // There are 479,001,600 rankings, but only 4,096 sets of melons. A ranking is built greenest first,
 // and which melon may come next depends only on the set so far. So we count by sets.
-import ./melons { Comparison, Melon, Rank, melon_count }
+import ./melons { Comparison, Melon, Rank, fits, melon_count }
+
+part odds_proof
 
 const set_count = 1 << melon_count
 
@@ -13,52 +15,122 @@ const whole_stall: MelonSet = set_count - 1
 
 fn has(set: MelonSet, melon: Melon) -> Bool { ((set >> melon) & 1) == 1 }
 
-fn including(set: MelonSet, melon: Melon) -> MelonSet { set | (1 << melon) }
+fn including(set: MelonSet, melon: Melon) -> MelonSet {
+  claim every other in 0..melon_count { has(result, other) == (has(set, other) or other == melon) }
 
-fn without(set: MelonSet, melon: Melon) -> MelonSet { set & (whole_stall ^ (1 << melon)) }
+  set | (1 << melon)
+}
 
-fn size_of(set: MelonSet) -> Int { set.count_ones() }
+fn without(set: MelonSet, melon: Melon) -> MelonSet {
+  claim every other in 0..melon_count { has(result, other) == (has(set, other) and other != melon) }
+  claim if has(set, melon) { result < set and size_of(result) == size_of(set) - 1 }
+
+  set & (whole_stall ^ (1 << melon))
+}
+
+fn size_of(set: MelonSet) -> Int {
+  claim 0 <= result <= melon_count
+  claim (result == 0) == (set == 0)
+
+  set.count_ones()
+}
+
+// Numbers of rankings, by melon, and then by how many melons are greener than it.
+type PlaceCounts = [[Int; melon_count]; melon_count]
 
 pub type Odds {
-  pub readonly total: Int,                      // How many rankings fit.
-  by_place: [[Int; melon_count]; melon_count],  // By melon, and then by how many are greener.
+  pub readonly total: Int,  // How many rankings fit.
+  by_place: PlaceCounts,
 }
 
 // How many of the rankings that fit give this melon this rank.
 pub fn Odds.with_rank(self, melon: Melon, rank: Rank) -> Int { @by_place[melon][rank - 1] }
 
+// Lists every ranking once, as `each_ranking_is_listed_once` shows.
+pub spec fn all_rankings() -> [List<Melon>] { orders(whole_stall, melon_count) }
+
+pub proof fn each_ranking_is_listed_once(order: List<Melon>) {
+  claim all_rankings().count_of(order) == Int(order.size == melon_count and has_no_repeats(order))
+
+  listed_once(whole_stall, melon_count, order)
+  arranges_means(order, whole_stall)
+}
+
+spec fn has_no_repeats(order: [Melon]) -> Bool {
+  every j in 0..order.size {
+    every i in 0..j { order[i] != order[j] }
+  }
+}
+
 pub fn count(heard: [Comparison]) -> Odds {
+  claim result.total == all_rankings().count(order => fits(order, heard))
+  claim every melon in 0..melon_count {
+    every rank in 1..=melon_count {
+      result.with_rank(melon, rank)
+        == all_rankings().count(order => fits(order, heard) and order.get(rank - 1) == melon)
+    }
+  }
+
   riper = riper_sets(heard)
-  beginnings = count_beginnings(riper)
+  beginnings = count_beginnings(heard)
 
   // For each set, the ways to order the other melons after it.
   var endings = List.filled(set_count, 0)
   endings[whole_stall] = 1
   var by_place = [[0; melon_count]; melon_count]
+  proof tally_starts(heard, endings, by_place)
   for set in reverse 0..set_count {
+    invariant is_tallied(heard, endings, by_place, set)
+
+    proof tally_opens_set(heard, endings, by_place, set)
     for melon in 0..melon_count {
-      if not can_be_ripest(riper, set, melon) { continue }
+      invariant is_partly_tallied(heard, endings, by_place, set, melon)
+
+      if not can_be_ripest(riper, set, melon) {
+        proof tally_skips(heard, riper, endings, by_place, set, melon)
+        continue
+      }
+
+      spec (old_endings, old_places) = (endings, by_place)
       rest = without(set, melon)
       endings[rest] += endings[set]
       by_place[melon][size_of(rest)] += beginnings[rest] * endings[set]
+      proof tally_adds(heard, riper, old_endings, old_places, endings, by_place, set, melon)
     }
+
+    proof tally_closes_set(heard, endings, by_place, set)
   }
 
   Odds { total: beginnings[whole_stall], by_place }
 }
 
+// Whether every ranking that fits what was heard agrees with the comparison.
+pub spec fn implies(heard: [Comparison], comparison: Comparison) -> Bool {
+  every order in all_rankings() {
+    if fits(order, heard) { fits(order, [comparison]) }
+  }
+}
+
 // A comparison follows from what was heard if no ranking fits both that and its opposite.
 pub fn follows(heard: [Comparison], comparison: Comparison) -> Bool {
+  require comparison.riper != comparison.greener
+  claim result == implies(heard, comparison)
+
   opposite = Comparison { riper: comparison.greener, greener: comparison.riper }
-  count_beginnings(riper_sets(heard + [opposite]))[whole_stall] == 0
+  proof implied_unless_opposite_fits(heard, comparison, opposite)
+  count_beginnings(heard + [opposite])[whole_stall] == 0
 }
 
 // For each melon, the melons that were heard to be riper than it.
 type RiperSets = [MelonSet; melon_count]
 
 fn riper_sets(heard: [Comparison]) -> RiperSets {
+  claim records(result, heard)
+
   var sets: RiperSets = [0; melon_count]
-  for comparison in heard {
+  for at, comparison in heard {
+    invariant records(sets, heard[..at])
+
     sets[comparison.greener] = including(sets[comparison.greener], comparison.riper)
   }
 
@@ -70,11 +142,21 @@ fn can_be_ripest(riper: RiperSets, set: MelonSet, melon: Melon) -> Bool {
 }
 
 // For each set, the ways to order just its melons.
-fn count_beginnings(riper: RiperSets) -> List<Int> {
+fn count_beginnings(heard: [Comparison]) -> List<Int> {
+  claim result.size == set_count
+  claim every set in 0..set_count { result[set] == fitting(heard, set, melon_count) }
+
+  riper = riper_sets(heard)
   var counts: List<Int> = [1]
   for set in 1..set_count {
+    invariant counts.size == set
+    invariant every done in 0..set { counts[done] == fitting(heard, done, melon_count) }
+
     var ways = 0
     for melon in 0..melon_count {
+      invariant ways == fitting(heard, set, melon)
+
+      proof fitting_step(heard, riper, set, melon)
       if can_be_ripest(riper, set, melon) { ways += counts[without(set, melon)] }
     }
 

@@ -40,16 +40,16 @@ test "the counts match trying every ranking" (drawn: [(LooseMelon, LooseMelon); 
     heard.push(Comparison { riper: max(greener + 1, loose_count), greener })
   }
 
-  fitting = permutations(loose_count).filter(
+  matches = permutations(loose_count).filter(
     order => pairs.all(
       ((riper, greener)) => order[..order.find(riper) else panic("lost")].has(greener)
     )
   )
   odds = count(heard)
-  expect odds.total == fitting.size
+  expect odds.total == matches.size
   for melon in 0..loose_count {
     for at in 0..loose_count {
-      expect odds.with_rank(melon, at + 1) == fitting.count(order => order[at] == melon)
+      expect odds.with_rank(melon, at + 1) == matches.count(order => order[at] == melon)
     }
   }
 }
