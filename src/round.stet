@@ -1,0 +1,178 @@
+// The rules of one round. Only this module sees the ranking until the round is over.
+import ./melons { Comparison, Melon, Rank, Ranking, all_melons, fits }
+import ./odds
+import ./shopper { Purchase, Shopper, overhearing_price, thump_price }
+
+// The ranks that shoppers may want.
+pub const middle_ranks: List<Rank> = [4, 5, 6, 7, 8, 9]
+
+// A shopper's index in the order of play.
+pub type Seat = Size
+
+// What everyone sees of a thump.
+pub data Thump { seat: Seat, first: Melon, second: Melon } where first != second
+
+pub type Round {
+  ranking: Ranking,
+  pub readonly shoppers: List<Shopper>,
+  pub readonly thumps: List<Thump> = [],
+  pub readonly turn: Seat?,  // This is none once the round is over.
+}
+  // All that anyone has heard agrees with one ranking, which never changes.
+  claim every shopper in @shoppers { fits(@ranking, shopper.heard) }
+  claim every method { @ranking == old @ranking }
+
+  // No two shoppers want the same rank, or have bought the same melon.
+  claim every i, a in @shoppers {
+    every j, b in @shoppers {
+      if i != j {
+        a.wants != b.wants and not (a.status is :bought(purchase) and b.has_bought(purchase.melon))
+      }
+    }
+  }
+
+  // The round never waits for somebody who has left, or ends while somebody is shopping.
+  claim if @turn is some(seat) {
+    seat < @shoppers.size and @shoppers[seat].is_shopping()
+  } else {
+    every shopper in @shoppers { not shopper.is_shopping() }
+  }
+
+pub table Refusal | advice: Str {
+  not_shopping    | "You aren't shopping in this round."
+  not_your_turn   | "It isn't your turn."
+  same_melon      | "Thump two different melons."
+  sold            | "That melon has been sold."
+  too_poor        | "You can't afford that. Buying a melon needs no coins."
+  no_such_thump   | "There's no thump with that number. `look` lists them."
+}
+
+pub data Hearing { comparison: Comparison, is_free: Bool }
+
+// Takes each shopper's name and wanted rank, in the order of play.
+pub fn Round.new(ranking: Ranking, wishes: [(Text, Rank)]) -> Round {
+  require wishes.size > 0
+  require every j in 0..wishes.size {
+    every i in 0..j { wishes[i].1 != wishes[j].1 }
+  }
+
+  Round { ranking, shoppers: wishes.map(((name, wants)) => Shopper(name, wants)), turn: 0 }
+}
+
+// Draws the ranking, the wanted ranks and the order of play.
+pub fn deal(names: [Text]) -> Round {
+  require 1 <= names.size <= middle_ranks.size
+
+  order = shuffled(names)
+  ranks = shuffled(middle_ranks)
+  Round(shuffled(all_melons), List.filled_by(order.size, seat => (order[seat], ranks[seat])))
+}
+
+fn shuffled<T: Copy>(items: [T]) -> List<T> {
+  var mixed = List<T>()
+  for item in items { mixed.insert(Random.below(mixed.size + 1), item) }
+  mixed
+}
+
+pub fn Round.revealed_ranking(self) -> Ranking? {
+  claim (result is none) == @shoppers.any(shopper => shopper.is_shopping())
+
+  if @turn is none { @ranking } else { none }
+}
+
+pub fn Round.is_sold(self, melon: Melon) -> Bool {
+  @shoppers.any(shopper => shopper.has_bought(melon))
+}
+
+pub fn Round.unsold(self) -> List<Melon> { all_melons.filter(melon => not @is_sold(melon)) }
+
+// If the shopper could have worked the answer out, this only reminds them, and the turn stays
+// theirs.
+pub fn Round.thump(edit self, seat: Seat, first: Melon, second: Melon) -> Hearing fails Refusal {
+  require seat < @shoppers.size
+  claim if succeeds { old @turn == seat } else { self == old self }
+  claim if succeeds {
+    result.comparison == melons.compare(@ranking, first, second)
+      and is_fair(old self, self, seat, result, thump_price)
+  }
+
+  @check_turn(seat)
+  if first == second { fail Refusal.same_melon }
+  if @is_sold(first) or @is_sold(second) { fail Refusal.sold }
+
+  thump = Thump { seat, first, second }
+  hearing = @listen(seat, thump, thump_price)
+  if not hearing.is_free {
+    @thumps.push(thump)
+    @turn = next_turn(@shoppers, seat)
+  }
+
+  hearing
+}
+
+// Thumps are numbered from 1. Overhearing doesn't take a turn.
+pub fn Round.overhear(edit self, seat: Seat, number: Int) -> Hearing fails Refusal {
+  require seat < @shoppers.size
+  claim if succeeds { @turn == old @turn } else { self == old self }
+  claim if succeeds {
+    result.comparison
+        == melons.compare(@ranking, @thumps[number - 1].first, @thumps[number - 1].second)
+      and is_fair(old self, self, seat, result, overhearing_price)
+  }
+
+  if not @shoppers[seat].is_shopping() { fail Refusal.not_shopping }
+  if not 1 <= number <= @thumps.size { fail Refusal.no_such_thump }
+  @listen(seat, @thumps[number - 1], overhearing_price)
+}
+
+// What already follows changes nothing. News is remembered, and only its hearer pays for it.
+spec fn is_fair(before: Round, after: Round, seat: Seat, hearing: Hearing, price: Int) -> Bool {
+  was = before.shoppers.get(seat) else return false
+  now = after.shoppers.get(seat) else return false
+  if odds.implies(was.heard, hearing.comparison) { return hearing.is_free and after == before }
+  not hearing.is_free
+    and now.coins == was.coins - price
+    and now.heard == was.heard + [hearing.comparison]
+    and after.shoppers == before.shoppers.with_item_at(seat, now)
+}
+
+pub fn Round.buy(edit self, seat: Seat, melon: Melon) fails Refusal {
+  require seat < @shoppers.size
+  claim succeeds == (old @turn == seat and not (old self).is_sold(melon))
+  claim if succeeds { @shoppers[seat].has_bought(melon) } else { self == old self }
+
+  @check_turn(seat)
+  if @is_sold(melon) { fail Refusal.sold }
+  @shoppers[seat].status = :bought(Purchase { melon, choices: @unsold() })
+  @turn = next_turn(@shoppers, seat)
+}
+
+// The shopper leaves with no melon. One who has already bought keeps theirs.
+pub fn Round.send_home(edit self, seat: Seat) {
+  require seat < @shoppers.size
+  claim not @shoppers[seat].is_shopping()
+
+  if not @shoppers[seat].is_shopping() { return }
+  @shoppers[seat].status = :went_home
+  if @turn == seat { @turn = next_turn(@shoppers, seat) }
+}
+
+fn Round.check_turn(self, seat: Seat) fails Refusal {
+  if not @shoppers[seat].is_shopping() { fail Refusal.not_shopping }
+  if @turn != seat { fail Refusal.not_your_turn }
+}
+
+fn Round.listen(edit self, seat: Seat, thump: Thump, price: Int) -> Hearing fails Refusal {
+  comparison = melons.compare(@ranking, thump.first, thump.second)
+  match @shoppers[seat].pay_to_hear(comparison, price) {
+    :paid => Hearing { comparison, is_free: false }
+    :already_known => Hearing { comparison, is_free: true }
+    :too_poor => fail Refusal.too_poor
+  }
+}
+
+fn next_turn(shoppers: [Shopper], after: Seat) -> Seat? {
+  later = shoppers[after + 1..].find_where(shopper => shopper.is_shopping())
+  if later is some(skipped) { return after + 1 + skipped }
+  shoppers.find_where(shopper => shopper.is_shopping())
+}

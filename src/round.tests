@@ -1,0 +1,99 @@
+import ./shopper { starting_coins }
+
+const ann = 0
+const bob = 1
+
+// Melon 0 is the greenest, and melon 11 is the ripest.
+fn round_of(size: Int) -> Round {
+  Round(all_melons, List.filled_by(size, seat => ("p{seat}", middle_ranks[seat])))
+}
+
+test "a thump is paid for, heard by one shopper, and passes the turn" {
+  var round = round_of(2)
+  expect round.thump(bob, 0, 1) fails :not_your_turn
+  expect round.thump(ann, 3, 3) fails :same_melon
+  expect round.thump(ann, 0, 1).comparison == Comparison { riper: 1, greener: 0 }
+  expect round.shoppers.map(shopper => starting_coins - shopper.coins) == [2, 0]
+  expect round.shoppers[bob].heard == []
+  expect round.turn == bob
+}
+
+test "anyone who's shopping can overhear, at any time, and pays only once" {
+  var round = round_of(3)
+  _ = round.thump(ann, 0, 1)
+  expect round.overhear(2, each(Int.min_value(), 0, 2)) fails :no_such_thump
+  expect not round.overhear(2, 1).is_free
+  expect round.overhear(2, 1).is_free
+  expect round.overhear(ann, 1).is_free
+  expect round.shoppers.map(shopper => starting_coins - shopper.coins) == [2, 0, 1]
+}
+
+test "a shopper with no coins is still told what follows, and can still buy" {
+  var round = round_of(1)
+  for melon in 0..10 { _ = round.thump(ann, melon, melon + 2) }
+  _ = round.thump(ann, 0, 1)
+  _ = round.thump(ann, 2, 3)
+  expect round.shoppers[ann].coins == 0
+
+  expect round.thump(ann, 11, 0).is_free
+  expect round.thump(ann, 4, 5) fails :too_poor
+  round.buy(ann, 3)
+  expect round.revealed_ranking() == all_melons
+}
+
+test "a buyer leaves, and takes the melon along" {
+  var round = round_of(2)
+  round.buy(ann, 5)
+  expect round.overhear(ann, 1) fails :not_shopping
+  expect round.buy(bob, 5) fails :sold
+  expect round.thump(bob, 4, 5) fails :sold
+  _ = round.thump(bob, 4, 6)
+  expect round.turn == bob
+  expect round.revealed_ranking() is none
+}
+
+test "a deal can put any melon at any rank, and anyone first with any middle rank" {
+  var places = Set<(Int, Int)>(), openings = Set<(Text, Int)>()
+  for _ in 0..500 {
+    round = deal(["ann", "bob"])
+    for at, melon in round.ranking { places.add((at, melon)) }
+    openings.add((round.shoppers[0].name, round.shoppers[0].wants))
+  }
+
+  expect (places.size, openings.size) == (144, 12)
+}
+
+// With few melons, chains of comparisons are common.
+type FewMelons = Int where 0 <= it < 5
+type FewSeats = Int where 0 <= it < 3
+type Step = thump(FewMelons, FewMelons) | overhear(FewSeats, FewMelons)
+
+// A plain model of "follows", which knows nothing of counting rankings.
+fn has_chain(heard: [Comparison], riper: Melon, greener: Melon) -> Bool {
+  riper == greener
+    or heard.any(link => link.riper == riper and has_chain(heard, link.greener, greener))
+}
+
+test "a comparison is free exactly when a chain of earlier ones gives it" (steps: [Step; 20]) {
+  var round = round_of(3)
+  for step in steps {
+    before = round
+    seat = if step is :overhear(hearer, _) {
+      hearer
+    } else {
+      round.turn else panic("nobody has left")
+    }
+
+    hearing = match step {
+      :thump(first, second) => round.thump(seat, first, second)
+      :overhear(_, index) => round.overhear(seat, index + 1)
+    } catch refusal {
+      expect refusal is :same_melon | :no_such_thump
+      continue
+    }
+
+    Comparison { riper, greener } = hearing.comparison
+    is_free = round.shoppers[seat].coins == before.shoppers[seat].coins
+    expect is_free == has_chain(before.shoppers[seat].heard, riper, greener)
+  }
+}
