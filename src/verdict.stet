@@ -1,0 +1,67 @@
+// What a melon wins, and whether buying it was wise or lucky.
+import ./melons { Melon, Rank, melon_count }
+import ./odds { Odds }
+import ./shopper { Purchase }
+
+pub const exact_prize = 100
+pub const near_prize = 30
+
+// A wise purchase is worth at least a sure near miss. A blind one is worth about 13.
+pub const least_wise_worth = near_prize
+
+pub fn prize(wants: Rank, rank: Rank) -> Int {
+  match (rank - wants).abs() {
+    0 => exact_prize
+    1 => near_prize
+    else => 0
+  }
+}
+
+// A melon's prizes, added up over the rankings that fit. Its worth is this divided by `odds.total`.
+pub fn total_prize(odds: Odds, wants: Rank, melon: Melon) -> Int {
+  var total = 0
+  for rank in 1..=melon_count { total += odds.with_rank(melon, rank) * prize(wants, rank) }
+  total
+}
+
+pub type Judgment = sound | long_shot | passed_over(better: Melon)
+
+// This isn't given the ranking, so hindsight can't sway it.
+pub fn judge(odds: Odds, wants: Rank, purchase: Purchase) -> Judgment {
+  spec bought = total_prize(odds, wants, purchase.melon)
+  claim (result is :sound)
+    == (bought >= least_wise_worth * odds.total
+      and every melon in purchase.choices { total_prize(odds, wants, melon) <= bought })
+
+  // Nobody is blamed for passing over a melon that was already sold, or was no better.
+  claim if result is :passed_over(better) {
+    purchase.choices.has(better) and total_prize(odds, wants, better) > bought
+  }
+
+  chosen = total_prize(odds, wants, purchase.melon)
+  best = purchase.choices.max_by(melon => total_prize(odds, wants, melon))
+  if best is some(better) and total_prize(odds, wants, better) > chosen {
+    return :passed_over(better)
+  }
+
+  if chosen >= least_wise_worth * odds.total { :sound } else { :long_shot }
+}
+
+pub table Verdict | words: Str {
+  wise            | "WISE"
+  unlucky         | "WISE, BUT UNLUCKY"
+  lucky           | "LUCKY"
+  rash            | "NEITHER WISE NOR LUCKY"
+}
+
+// Luck is winning more or less than the melon was worth. `rank` is the one that it really had.
+pub fn verdict(odds: Odds, wants: Rank, purchase: Purchase, rank: Rank) -> Verdict {
+  claim (result is :wise | :unlucky) == (judge(odds, wants, purchase) is :sound)
+
+  luck = prize(wants, rank) * odds.total - total_prize(odds, wants, purchase.melon)
+  if judge(odds, wants, purchase) is :sound {
+    if luck < 0 { :unlucky } else { :wise }
+  } else {
+    if luck > 0 { :lucky } else { :rash }
+  }
+}
