@@ -31,12 +31,11 @@ test "anyone who's shopping can overhear, at any time, and pays only once" {
 test "a shopper with no coins is still told what follows, and can still buy" {
   var round = round_of(1)
   for melon in 0..10 { _ = round.thump(ann, melon, melon + 2) }
-  _ = round.thump(ann, 0, 1)
-  _ = round.thump(ann, 2, 3)
+  for melon in 0..10 by 2 { _ = round.thump(ann, melon, melon + 1) }
   expect round.shoppers[ann].coins == 0
 
   expect round.thump(ann, 11, 0).is_free
-  expect round.thump(ann, 4, 5) fails :too_poor
+  expect round.thump(ann, 10, 11) fails :too_poor
   round.buy(ann, 3)
   expect round.revealed_ranking() == all_melons
 }

@@ -2,7 +2,7 @@
 import ./melons { Comparison, Melon, Rank }
 import ./odds
 
-pub const starting_coins = 24
+pub const starting_coins = 30
 pub const thump_price = 2
 pub const overhearing_price = 1
 
