@@ -1,4 +1,5 @@
 // Reads the lines that players type.
+import ./melons { Melon }
 
 const max_name_size = 16
 
@@ -7,11 +8,20 @@ pub type Name = Text where is_name(it)
 
 const default_stall: Name = "market"
 
-pub type Command = join(name: Name, stall: Name) | help | quit
+pub type Command = join(name: Name, stall: Name) | act(Action) | help | quit
+
+// What anyone at a stall can do.
+pub type Action = start | look | play(Move)
+
+// What only a shopper in the round can do.
+pub type Move = thump(Melon, Melon) | overhear(Int) | buy(Melon)
 
 pub table Mistake | advice: Str {
   unknown         | "That isn't a command. `help` lists them."
   bad_join        | "Type `join NAME` or `join NAME STALL`. A name is 1 to 16 letters or digits."
+  bad_thump       | "Name two melons from A to L, as in `thump A B`."
+  bad_overhear    | "Give a thump's number, as in `overhear 3`."
+  bad_buy         | "Name one melon from A to L, as in `buy A`."
 }
 
 fn is_name(word: Str) -> Bool {
@@ -25,6 +35,15 @@ pub fn parse(line: Str) -> Command fails Mistake {
     ["join", name] => :join(parse_name(name), default_stall)
     ["join", name, stall] => :join(parse_name(name), parse_name(stall))
     ["join", ..] => fail Mistake.bad_join
+    ["start"] => :act(:start)
+    ["look"] => :act(:look)
+    ["thump", first, second] if parse_melon(first) is some(a) and parse_melon(second) is some(b) =>
+      :act(:play(:thump(a, b)))
+    ["thump", ..] => fail Mistake.bad_thump
+    ["overhear", word] if word.trim_prefix("#").to_int() is some(n) => :act(:play(:overhear(n)))
+    ["overhear", ..] => fail Mistake.bad_overhear
+    ["buy", word] if parse_melon(word) is some(melon) => :act(:play(:buy(melon)))
+    ["buy", ..] => fail Mistake.bad_buy
     ["help"] => :help
     ["quit"] => :quit
     else => fail Mistake.unknown
@@ -33,9 +52,19 @@ pub fn parse(line: Str) -> Command fails Mistake {
 
 fn parse_name(word: Str) -> Name { Name.of(word) else fail Mistake.bad_join }
 
+fn parse_melon(word: Str) -> Melon? {
+  [byte] = word.bytes else return none
+  Melon.of(Int(byte) - 'a')
+}
+
 expect parse("join ann") == :join("ann", "market")
 expect parse("  JOIN  Ann\tPorch2 ") == :join("ann", "porch2")
 expect parse("join") fails :bad_join
 expect parse("join a.b") fails :bad_join
 expect parse("join {"a".repeat(17)}") fails :bad_join
 expect parse("dance") fails :unknown
+expect parse("thump a L") == :act(:play(:thump(0, 11)))
+expect parse(each("thump a", "thump a m", "thump a b c")) fails :bad_thump
+expect parse(each("overhear 3", "overhear #3")) == :act(:play(:overhear(3)))
+expect parse("overhear 99999999999999999999") fails :bad_overhear
+expect parse(each("buy", "buy 1", "buy ab", "buy é")) fails :bad_buy

@@ -68,3 +68,48 @@ test "a shutdown doesn't wait for an idle player" with scenarios {
     expect elapsed_ms < 1000
   })
 }
+
+// Starts a round for ann and bob, and returns their names in the order of play.
+fn start_pair() -> (Text, Text) {
+  join("ann")
+  join("bob")
+  is_ann_first = send("ann", "start\n").contains("Your turn")
+  expect receive("bob").contains("Your turn") != is_ann_first
+  if is_ann_first { ("ann", "bob") } else { ("bob", "ann") }
+}
+
+test "everyone sees which pair was thumped, and can pay to overhear" with scenarios {
+  with_server(() => {
+    (first, second) = start_pair()
+    answer = send(first, "thump a b\n").lines()[1]
+    expect answer.ends_with(", so it's riper. You have 28 coins left.")
+    expect receive(second)
+      == "#1: {first} thumps A and B.\nYour turn: thump two melons, or buy one.\n"
+    expect send(second, "overhear 1\n") == "{second} overhears #1.\n{answer.replace("28", "29")}\n"
+    expect receive(first) == "{second} overhears #1.\n"
+  })
+}
+
+test "two who reach for a melon at once don't both get it" with scenarios {
+  with_server(() => {
+    (first, second) = start_pair()
+    replies = simulate(only: [], () => tasks.map([second, first], name => send(name, "buy c\n")))
+    expect replies[0].count("! ") == 1
+    expect send(first, "look\n").contains("  {first} bought C\n  {second} has 30 coins\n")
+  })
+}
+
+test "a shopper who vanishes passes the turn, and their name doesn't unlock their secrets"
+    with scenarios {
+  with_server(() => {
+    (first, second) = start_pair()
+    _ = send(first, "thump a b\n")
+    _ = send(second, "thump c d\n")
+    close(first)
+    expect receive(second) == "{first} leaves.\nYour turn: thump two melons, or buy one.\n"
+
+    seen = send("impostor", "join {first}\noverhear 1\n")
+    expect seen.contains("#1  A ? B") and not seen.contains("You want")
+    expect seen.ends_with("! You aren't shopping in this round.\n")
+  })
+}

@@ -1,7 +1,7 @@
 // The stalls, which all connections share. A stall lasts as long as somebody is at it.
 import shared_state { SharedState, Table, Visitor }
 import tasks
-import ./command { Name }
+import ./command { Action, Name }
 import ./stall { Outbox, Stall, TurnedAway }
 
 const stall_changed = tasks.Notify.new()
@@ -35,6 +35,13 @@ fn leave(stall_name: Str, name: Str) {
 }
 
 fn changes_at(stall_name: Str) -> tasks.Notify { stall_changed.derive_from_text(stall_name) }
+
+pub fn Place.act(self, action: Action) {
+  shared_state.change(Market, (state, tx) => {
+    state.stalls.at_to_edit(@stall_name).act(@name, action)
+    tx.wake_all(changes_at(@stall_name))
+  })
+}
 
 pub fn Place.changes(self) -> tasks.Notify { changes_at(@stall_name) }
 

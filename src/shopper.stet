@@ -33,6 +33,15 @@ pub fn Shopper.has_bought(self, melon: Melon) -> Bool {
   @status is :bought(purchase) and purchase.melon == melon
 }
 
+// How two melons compare, if that follows from what the shopper has heard.
+pub fn Shopper.deduce(self, first: Melon, second: Melon) -> Comparison? {
+  ways = [
+    Comparison { riper: first, greener: second },
+    Comparison { riper: second, greener: first },
+  ]
+  ways.first_where(way => odds.follows(@heard, way))
+}
+
 pub type Charge = paid | already_known | too_poor
 
 pub fn Shopper.pay_to_hear(edit self, comparison: Comparison, price: Price) -> Charge {

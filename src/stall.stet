@@ -1,15 +1,19 @@
-// One stall: who is there, and what each of them is told.
-import ./command { Name }
+// One stall: who is there, the round that they play, and what each of them is told.
+import ./command { Action, Move, Name }
+import ./melons { letter }
+import ./round { Refusal, Round, Seat, deal, middle_ranks }
+import ./view
 
-const max_visitors = 6
+const max_visitors = middle_ranks.size
 const max_outbox_size = 64 << 10  // A client that falls further behind than this is disconnected.
 
 // What a visitor has yet to be sent. If `is_last` is set, their connection ends after that.
 pub data Outbox { text: Text = "", is_last: Bool = false }
 
-type Visitor { name: Name, outbox: Outbox = Outbox {} }
+// A visitor who came after the round began has no seat, and only watches.
+type Visitor { name: Name, seat: Seat? = none, outbox: Outbox = Outbox {} }
 
-pub type Stall { name: Name, visitors: List<Visitor> = [] }
+pub type Stall { name: Name, visitors: List<Visitor> = [], round: Round? = none }
 
 pub table TurnedAway | advice: Str {
   name_taken         | "Somebody at that stall has that name. Try another."
@@ -26,14 +30,97 @@ pub fn Stall.join(edit self, name: Name) fails TurnedAway {
 
   @announce("{name} arrives.")
   @visitors.push(Visitor { name })
-  names = @visitors.map(visitor => "{visitor.name}").join(", ")
-  @tell(name, "You're at the {@name} stall. Here now: {names}.")
+  @tell(name, @look(name))
 }
 
 pub fn Stall.leave(edit self, name: Str) {
+  seat = @visitor(name).seat
   @visitors.retain(visitor => visitor.name != name)
   @announce("{name} leaves.")
+  if seat is some(vacated) { @send_home(vacated) }
 }
+
+pub fn Stall.act(edit self, name: Str, action: Action) {
+  match action {
+    :start if @round is none => @start_round()
+    :start => @tell(name, "! A round is under way.")
+    :look => @tell(name, @look(name))
+    :play(_) if @round is none => @tell(name, "! Type `start` to begin a round first.")
+    :play(move) => @play(name, move) catch refusal { @tell(name, "! {refusal.advice}") }
+  }
+}
+
+fn Stall.look(self, name: Str) -> Text {
+  header = "You're at the {@name} stall. Here now: {@names().join(", ")}."
+  round = @round else return "{header}\nType `start` when everyone's here. You can play alone."
+  seat = @visitor(name).seat
+  aside = if seat is none { "\nYou're watching this round, and can play in the next." } else { "" }
+  "{header}{aside}\n{view.look(round, seat)}"
+}
+
+fn Stall.start_round(edit self) {
+  round = deal(@names())
+  order = round.shoppers.map(shopper => shopper.name).join(", ")
+  @announce("A dozen fresh melons, A to L, are laid out. Order of play: {order}.")
+  for seat, shopper in round.shoppers {
+    @visitor(shopper.name).seat = seat
+    @tell(shopper.name, view.wish(shopper))
+    @tell(shopper.name, "You have {view.coins(shopper.coins)}. Try `thump A B`, or `help`.")
+  }
+
+  @round = round
+  @begin_turn()
+}
+
+fn Stall.play(edit self, name: Str, move: Move) fails Refusal {
+  seat = @visitor(name).seat else fail Refusal.not_shopping
+  match move {
+    :thump(first, second) => {
+      hearing = @current_round().thump(seat, first, second)
+      if not hearing.is_free {
+        @announce(
+          "#{@current_round().thumps.size}: {name} thumps {letter(first)} and {letter(second)}."
+        )
+      }
+
+      @tell(name, view.hearing(@current_round().shoppers[seat], hearing))
+      if hearing.is_free { @tell(name, "It's still your turn.") } else { @begin_turn() }
+    }
+    :overhear(number) => {
+      hearing = @current_round().overhear(seat, number)
+      if not hearing.is_free { @announce("{name} overhears #{number}.") }
+      @tell(name, view.hearing(@current_round().shoppers[seat], hearing))
+    }
+    :buy(melon) => {
+      @current_round().buy(seat, melon)
+      @announce("{name} buys {letter(melon)}.")
+      @begin_turn()
+    }
+  }
+}
+
+fn Stall.send_home(edit self, seat: Seat) {
+  had_turn = @current_round().turn == seat
+  @current_round().send_home(seat)
+  if had_turn { @begin_turn() }
+}
+
+// Ends the round instead, if nobody is left to take a turn.
+fn Stall.begin_turn(edit self) {
+  round = @current_round()
+  mover = round.turn else return @end_round()
+  for edit visitor in @visitors { visitor.outbox.add(view.turn(round, mover, visitor.seat)) }
+}
+
+fn Stall.end_round(edit self) {
+  @announce("Type `start` for another round.")
+  @round = none
+  for edit visitor in @visitors { visitor.seat = none }
+}
+
+fn Stall.current_round(self) -> edit Round { @round else panic("seats end with their round") }
+
+fn Stall.names(self) -> List<Text> { @visitors.map(visitor => "{visitor.name}") }
 
 pub fn Stall.has_output(self, name: Str) -> Bool { @visitor(name).outbox.text != "" }
 

@@ -4,6 +4,7 @@ import tasks
 import server/listener
 import ./command
 import ./market { Place }
+import ./shopper { overhearing_price, thump_price }
 
 const max_line_size = 256
 
@@ -24,9 +25,17 @@ const greeting = """
   """
 
 const help = """
-  join NAME [STALL]  walk up to a stall
-  help               show this
-  quit               go home
+  Melons A to L are secretly ranked from 1 (green) to 12 (overripe), and a
+  riper one sounds deeper. Each shopper wants a different rank from 4 to 9.
+    join NAME [STALL]  walk up to a stall
+    start              begin a round with everyone at the stall
+    thump A B          hear which sounds deeper ({thump_price} coins, and your turn)
+    overhear N         hear thump number N, at any time ({overhearing_price} coin)
+    buy A              take a melon on your turn, and stop shopping
+    look               see the melons, the shoppers and the thumps
+    help               show this
+    quit               go home
+  A comparison that follows from what you've heard is free.
   """
 
 pub fn handle_connection(edit connection: listener.Connection) {
@@ -60,6 +69,7 @@ fn wait_at_gate(edit connection: listener.Connection) -> Place? {
           continue
         }
       }
+      :act(_) => refuse(edit connection, "Type `join NAME` first.")
       :help => connection.send("{help}\n")
       :quit => {
         connection.send("Goodbye.\n")
@@ -86,6 +96,7 @@ fn visit_stall(edit connection: listener.Connection, place: Place) {
 
     match request {
       :join(_, _) => refuse(edit connection, "You're at a stall already.")
+      :act(action) => place.act(action)
       :help => connection.send("{help}\n")
       :quit => return connection.send("Goodbye.\n")
     }

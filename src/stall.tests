@@ -1,0 +1,89 @@
+import random
+import ./melons { Melon, Rank, Ranking, all_melons }
+
+// A round in which ann goes first and wants rank 6, bob goes second, and cy watches.
+fn stall_with(ranking: Ranking = all_melons, bob_wants: Rank = 7) -> Stall {
+  Stall {
+    name: "test",
+    visitors: [
+      Visitor { name: "ann", seat: 0 },
+      Visitor { name: "bob", seat: 1 },
+      Visitor { name: "cy" },
+    ],
+    round: Round(ranking, [("ann", 6), ("bob", bob_wants)]),
+  }
+}
+
+// Returns what the visitor is told in answer to a line.
+fn Stall.ask(edit self, name: Str, line: Str) -> Text {
+  :act(action) = command.parse(line) else panic("that isn't an action")
+  _ = @take_outbox(name)
+  @act(name, action)
+  @take_outbox(name).text
+}
+
+test "a thump that follows is free, keeps the turn, and isn't announced" {
+  var stall = stall_with()
+  _ = stall.ask("ann", "thump a b")
+  _ = stall.ask("bob", "thump b c")
+  _ = stall.ask("ann", "overhear 2")
+  _ = stall.take_outbox("bob")
+  expect stall.ask("ann", "thump a c") == """
+    C sounds deeper than A. That follows from what you've heard, so it's free.
+    It's still your turn.
+
+    """
+  expect not stall.has_output("bob")
+}
+
+test "a look shows only the answers that the viewer knows" {
+  var stall = stall_with()
+  _ = stall.ask("ann", "thump a b")
+  _ = stall.ask("bob", "thump b c")
+  _ = stall.ask("ann", "buy l")
+  expect stall.ask("bob", "look") == """
+    You're at the test stall. Here now: ann, bob, cy.
+    On the stall: A B C D E F G H I J K
+      ann bought L
+      bob has 28 coins
+    Thumps (A > B means that A is riper):
+       #1  A ? B  ann
+       #2  C > B  bob
+    You want rank 7 (1 is the greenest, and 12 the most overripe).
+    Your turn: thump two melons, or buy one.
+
+    """
+}
+
+test "nobody can restart a round that's under way" {
+  var stall = stall_with()
+  expect stall.ask(each("ann", "cy"), "start") == "! A round is under way.\n"
+}
+
+test "a visitor who never reads is cut off, and the others aren't" {
+  var stall = stall_with()
+  for _ in 0..1000 { stall.act("cy", :look) }
+  outbox = stall.take_outbox("cy")
+  expect outbox.is_last and outbox.text.size < max_outbox_size + 100
+  expect not stall.take_outbox("ann").is_last
+}
+
+// All that ann and cy are told, if ann thumps A and B and then buys, while bob thumps as he likes.
+fn told_to_others(take stall: Stall, pairs: [(Melon, Melon)]) -> (Text, Text) {
+  stall.act("ann", :play(:thump(0, 1)))
+  for (first, second) in pairs {
+    stall.act("bob", :play(:thump(first, second)))
+    for name in ["ann", "bob", "cy"] { stall.act(name, :look) }
+    stall.act("ann", :play(:buy(0)))
+  }
+
+  stall.act("bob", :play(:overhear(1)))
+  (stall.take_outbox("ann").text, stall.take_outbox("cy").text)
+}
+
+test "what others are told doesn't depend on a shopper's answers or wish" (seed: u8) {
+  var rng = random.new(seed), other = all_melons
+  rng.shuffle(edit other[2..])
+  pairs: List<(Melon, Melon)> = [(2, 3), (5, 4), (6, 11), (3, 9)]
+  expect told_to_others(stall_with(), pairs) == told_to_others(stall_with(other, 9), pairs)
+}
