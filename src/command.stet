@@ -14,7 +14,7 @@ pub type Command = join(name: Name, stall: Name) | act(Action) | help | quit
 pub type Action = start | look | play(Move)
 
 // What only a shopper in the round can do.
-pub type Move = thump(Melon, Melon) | overhear(Int) | buy(Melon)
+pub type Move = odds | thump(Melon, Melon) | overhear(Int) | buy(Melon)
 
 pub table Mistake | advice: Str {
   unknown         | "That isn't a command. `help` lists them."
@@ -37,6 +37,7 @@ pub fn parse(line: Str) -> Command fails Mistake {
     ["join", ..] => fail Mistake.bad_join
     ["start"] => :act(:start)
     ["look"] => :act(:look)
+    ["odds"] => :act(:play(:odds))
     ["thump", first, second] if parse_melon(first) is some(a) and parse_melon(second) is some(b) =>
       :act(:play(:thump(a, b)))
     ["thump", ..] => fail Mistake.bad_thump

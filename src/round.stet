@@ -31,6 +31,11 @@ pub type Round {
     }
   }
 
+  // Nothing about a shopper changes once they've left, so they're judged by what they knew then.
+  claim every method {
+    every seat, was in old @shoppers { was.is_shopping() or @shoppers.get(seat) == was }
+  }
+
   // The round never waits for somebody who has left, or ends while somebody is shopping.
   claim if @turn is some(seat) {
     seat < @shoppers.size and @shoppers[seat].is_shopping()
@@ -163,6 +168,8 @@ fn Round.check_turn(self, seat: Seat) fails Refusal {
 }
 
 fn Round.listen(edit self, seat: Seat, thump: Thump, price: Int) -> Hearing fails Refusal {
+  require seat < @shoppers.size, @shoppers[seat].is_shopping()
+
   comparison = melons.compare(@ranking, thump.first, thump.second)
   match @shoppers[seat].pay_to_hear(comparison, price) {
     :paid => Hearing { comparison, is_free: false }

@@ -75,6 +75,8 @@ fn Stall.start_round(edit self) {
 fn Stall.play(edit self, name: Str, move: Move) fails Refusal {
   seat = @visitor(name).seat else fail Refusal.not_shopping
   match move {
+    :odds =>
+      @tell(name, view.odds_table(@current_round().shoppers[seat], @current_round().unsold()))
     :thump(first, second) => {
       hearing = @current_round().thump(seat, first, second)
       if not hearing.is_free {
@@ -113,6 +115,8 @@ fn Stall.begin_turn(edit self) {
 }
 
 fn Stall.end_round(edit self) {
+  ranking = @current_round().revealed_ranking() else panic("somebody is still shopping")
+  @announce(view.results(ranking, @current_round().shoppers))
   @announce("Type `start` for another round.")
   @round = none
   for edit visitor in @visitors { visitor.seat = none }

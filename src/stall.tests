@@ -55,6 +55,62 @@ test "a look shows only the answers that the viewer knows" {
     """
 }
 
+test "the odds count what the shopper heard, and not what a rival did" {
+  var stall = stall_with()
+  _ = stall.ask("ann", "thump a b")
+  expect stall.ask("bob", "odds").starts_with("Rankings that fit what you've heard: 479,001,600\n")
+  _ = stall.ask("bob", "buy c")
+
+  // At rank 6, A leaves six places for B, and B leaves five for A. The rest go in 10! ways.
+  lines = stall.ask("ann", "odds").lines().map(line => "{line}")
+  expect (lines[..4] + lines[12..]).join("\n") == """
+    Rankings that fit what you've heard: 239,500,800
+    melon  has rank 6 in  chance  worth
+        A     21,772,800    9.0%   14.5
+        D     19,958,400    8.3%   13.3
+        B     18,144,000    7.5%   12.1
+        C     19,958,400    8.3%   13.3  sold
+    """
+}
+
+test "the last purchase reveals the ranking, and who was wise or lucky" {
+  var stall = stall_with()
+  _ = stall.ask("ann", "buy e")
+  for other in "abcdfhijkl".chars { _ = stall.ask("bob", "thump g {other}") }
+  expect stall.ask("bob", "buy g") == """
+    bob buys G.
+    The melons are cut open!
+       rank   1  2  3  4  5  6  7  8  9 10 11 12
+      green   A  B  C  D  E  F  G  H  I  J  K  L  overripe
+    bob wanted rank 7, and bought G, which is rank 7: WISE
+      Rankings that fit and made it right: 86,400 of 172,800 (50.0%)
+      It was worth 65.0, a good buy.
+      Score: 100 + 10 coins = 110
+    ann wanted rank 6, and bought E, which is rank 5: LUCKY
+      Rankings that fit and made it right: 39,916,800 of 479,001,600 (8.3%)
+      It was worth 13.3, a long shot.
+      Score: 30 + 30 coins = 60
+    bob wins!
+    Type `start` for another round.
+
+    """
+  expect stall.ask("cy", "start").contains("You have 30 coins.")
+}
+
+test "equal scores tie, and a buyer who has left still counts" {
+  var stall = stall_with()
+  _ = stall.ask("ann", "buy f")
+  stall.leave("ann")
+  expect stall.ask("bob", "buy g").contains("It's a tie: ann, bob.")
+}
+
+test "nobody wins without a melon" {
+  var stall = stall_with()
+  stall.leave("bob")
+  stall.leave("ann")
+  expect stall.take_outbox("cy").text.contains("and went home with nothing.\nNobody wins.\n")
+}
+
 test "nobody can restart a round that's under way" {
   var stall = stall_with()
   expect stall.ask(each("ann", "cy"), "start") == "! A round is under way.\n"
@@ -73,7 +129,11 @@ fn told_to_others(take stall: Stall, pairs: [(Melon, Melon)]) -> (Text, Text) {
   stall.act("ann", :play(:thump(0, 1)))
   for (first, second) in pairs {
     stall.act("bob", :play(:thump(first, second)))
-    for name in ["ann", "bob", "cy"] { stall.act(name, :look) }
+    for name in ["ann", "bob", "cy"] {
+      stall.act(name, :look)
+      stall.act(name, :play(:odds))
+    }
+
     stall.act("ann", :play(:buy(0)))
   }
 

@@ -5,6 +5,7 @@ import server/listener
 import ./command
 import ./market { Place }
 import ./shopper { overhearing_price, thump_price }
+import ./verdict { exact_prize, near_prize }
 
 const max_line_size = 256
 
@@ -33,9 +34,11 @@ const help = """
     overhear N         hear thump number N, at any time ({overhearing_price} coin)
     buy A              take a melon on your turn, and stop shopping
     look               see the melons, the shoppers and the thumps
+    odds               see each melon's chance, and its worth (average prize)
     help               show this
     quit               go home
   A comparison that follows from what you've heard is free.
+  You score {exact_prize} for your exact rank, or {near_prize} if you're one off, plus your coins.
   """
 
 pub fn handle_connection(edit connection: listener.Connection) {

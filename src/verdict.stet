@@ -1,7 +1,7 @@
 // What a melon wins, and whether buying it was wise or lucky.
-import ./melons { Melon, Rank, melon_count }
+import ./melons { Melon, Rank, Ranking, melon_count }
 import ./odds { Odds }
-import ./shopper { Purchase }
+import ./shopper { Purchase, Shopper }
 
 pub const exact_prize = 100
 pub const near_prize = 30
@@ -15,6 +15,18 @@ pub fn prize(wants: Rank, rank: Rank) -> Int {
     1 => near_prize
     else => 0
   }
+}
+
+pub fn score(ranking: Ranking, shopper: Shopper) -> Int {
+  :bought(purchase) = shopper.status else return 0
+  prize(shopper.wants, melons.rank_of(ranking, purchase.melon)) + shopper.coins
+}
+
+// It takes a melon to win.
+pub fn winners(ranking: Ranking, shoppers: [Shopper]) -> List<Text> {
+  buyers = shoppers.filter(shopper => shopper.status is :bought(_))
+  best = buyers.map(buyer => score(ranking, buyer)).max()
+  buyers.filter(buyer => score(ranking, buyer) == best).map(buyer => buyer.name)
 }
 
 // A melon's prizes, added up over the rankings that fit. Its worth is this divided by `odds.total`.

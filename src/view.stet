@@ -1,7 +1,9 @@
 // Puts a round into words. A seat of none stands for somebody who's only watching.
-import ./melons { letter }
+import ./melons { Melon, Rank, Ranking, all_melons, letter }
+import ./odds { Odds }
 import ./round { Hearing, Round, Seat }
-import ./shopper { Shopper }
+import ./shopper { Purchase, Shopper }
+import ./verdict
 
 pub fn coins(count: Int) -> Text { count.with_noun("coin", "coins") }
 
@@ -57,3 +59,96 @@ fn thump_line(round: Round, index: Int, viewer: Seat?) -> Text {
 
   "{"#{index + 1}".pad_start(5)}  {pair}  {round.shoppers[thump.seat].name}"
 }
+
+// Lists the melons that are still on the stall first, and the best of them at the top.
+pub fn odds_table(shopper: Shopper, unsold: [Melon]) -> Text {
+  counts = odds.count(shopper.heard)
+  wants = shopper.wants
+  var lines: List<Text> = [
+    "Rankings that fit what you've heard: {counts.total.with_commas()}",
+    odds_row("melon", "has rank {wants} in", "chance", "worth"),
+  ]
+  for melon in all_melons.sorted_by(
+    each => (not unsold.has(each), -verdict.total_prize(counts, wants, each))
+  ) {
+    hits = counts.with_rank(melon, wants)
+    row = odds_row(
+      letter(melon),
+      hits.with_commas(),
+      percent(hits, counts.total),
+      worth(counts, wants, melon),
+    )
+    lines.push(if unsold.has(melon) { row } else { "{row}  sold" })
+  }
+
+  lines.join("\n")
+}
+
+fn odds_row(melon: Str, hits: Str, chance: Str, average: Str) -> Text {
+  "{melon.pad_start(5)}{hits.pad_start(15)}{chance.pad_start(8)}{average.pad_start(7)}"
+}
+
+// These round down, so that 100% means certain, and a worth that looks high enough to be wise is.
+fn one_decimal(numerator: Int, denominator: Int) -> Text {
+  tenths = numerator * 10 / denominator
+  "{tenths / 10}.{tenths % 10}"
+}
+
+fn percent(hits: Int, total: Int) -> Text {
+  if 0 < hits * 1000 < total { "<0.1%" } else { "{one_decimal(hits * 100, total)}%" }
+}
+
+fn worth(counts: Odds, wants: Rank, melon: Melon) -> Text {
+  one_decimal(verdict.total_prize(counts, wants, melon), counts.total)
+}
+
+pub fn results(ranking: Ranking, shoppers: [Shopper]) -> Text {
+  var lines: List<Text> = [
+    "The melons are cut open!",
+    "   rank {all_melons.map(index => "{index + 1}".pad_start(3)).join("")}",
+    "  green {ranking.map(melon => letter(melon).pad_start(3)).join("")}  overripe",
+  ]
+  for shopper in shoppers.sorted_by(each => -verdict.score(ranking, each)) {
+    lines.push(
+      if shopper.status is :bought(purchase) {
+        review(ranking, shopper, purchase)
+      } else {
+        "{shopper.name} wanted rank {shopper.wants}, and went home with nothing."
+      }
+    )
+  }
+
+  lines.push(match verdict.winners(ranking, shoppers) {
+    [] => "Nobody wins."
+    [winner] => "{winner} wins!"
+    tied => "It's a tie: {tied.join(", ")}."
+  })
+
+  lines.join("\n")
+}
+
+fn review(ranking: Ranking, shopper: Shopper, purchase: Purchase) -> Text {
+  // A buyer hears no more, so these are the odds that they had as they bought.
+  counts = odds.count(shopper.heard)
+  (wants, melon) = (shopper.wants, purchase.melon)
+  rank = melons.rank_of(ranking, melon)
+  hits = counts.with_rank(melon, wants)
+  words = verdict.verdict(counts, wants, purchase, rank).words
+  share = "{hits.with_commas()} of {counts.total.with_commas()} ({percent(hits, counts.total)})"
+  reason = match verdict.judge(counts, wants, purchase) {
+    :sound => "a good buy"
+    :long_shot => "a long shot"
+    :passed_over(better) => "but {letter(better)} was worth {worth(counts, wants, better)}"
+  }
+
+  score = verdict.score(ranking, shopper)
+  """
+    {shopper.name} wanted rank {wants}, and bought {letter(melon)}, which is rank {rank}: {words}
+      Rankings that fit and made it right: {share}
+      It was worth {worth(counts, wants, melon)}, {reason}.
+      Score: {verdict.prize(wants, rank)} + {coins(shopper.coins)} = {score}
+    """
+}
+
+expect [0, 1, 5000, 9999, 10_000].map(hits => percent(hits, 10_000))
+  == ["0.0%", "<0.1%", "50.0%", "99.9%", "100.0%"]
