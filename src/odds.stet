@@ -42,6 +42,9 @@ pub type Odds {
   pub readonly total: Int,  // How many rankings fit.
   by_place: PlaceCounts,
 }
+  claim every melon in 0..melon_count {
+    every at in 0..melon_count { @by_place[melon][at] >= 0 }
+  }
 
 // How many of the rankings that fit give this melon this rank.
 pub fn Odds.with_rank(self, melon: Melon, rank: Rank) -> Int { @by_place[melon][rank - 1] }

@@ -9,6 +9,9 @@ pub const near_prize = 30
 // A wise purchase is worth at least a sure near miss. A blind one is worth about 13.
 pub const least_wise_worth = near_prize
 
+// It's also worth this much of the best melon on the stall, so that a close call isn't a blunder.
+const least_wise_percent = 90
+
 pub fn prize(wants: Rank, rank: Rank) -> Int {
   match (rank - wants).abs() {
     0 => exact_prize
@@ -42,8 +45,9 @@ pub type Judgment = sound | long_shot | passed_over(better: Melon)
 pub fn judge(odds: Odds, wants: Rank, purchase: Purchase) -> Judgment {
   spec bought = total_prize(odds, wants, purchase.melon)
   claim (result is :sound)
-    == (bought >= least_wise_worth * odds.total
-      and every melon in purchase.choices { total_prize(odds, wants, melon) <= bought })
+    == (bought >= least_wise_worth * odds.total and every melon in purchase.choices {
+      100 * bought >= least_wise_percent * total_prize(odds, wants, melon)
+    })
 
   // Nobody is blamed for passing over a melon that was already sold, or was no better.
   claim if result is :passed_over(better) {
@@ -52,7 +56,7 @@ pub fn judge(odds: Odds, wants: Rank, purchase: Purchase) -> Judgment {
 
   chosen = total_prize(odds, wants, purchase.melon)
   best = purchase.choices.max_by(melon => total_prize(odds, wants, melon))
-  if best is some(better) and total_prize(odds, wants, better) > chosen {
+  if best is some(better) and 100 * chosen < least_wise_percent * total_prize(odds, wants, better) {
     return :passed_over(better)
   }
 

@@ -44,3 +44,12 @@ test "a sure near miss is wise only if the right melon had been sold" {
   too_late = Purchase { melon: 2, choices: all_melons.filter(melon => melon != 3) }
   expect verdict(toss_up(), 4, too_late, 3) == :wise
 }
+
+test "a melon that's nearly as good as the best is wise too" {
+  // Melons 0 and 1 have the same three below and two above, and 1 has a third above it.
+  links = [(0, 2), (0, 3), (0, 4), (5, 0), (6, 0), (1, 2), (1, 3), (1, 4), (5, 1), (6, 1), (7, 1)]
+  close_call = odds.count(links.map(((riper, greener)) => Comparison { riper, greener }))
+  expect total_prize(close_call, 7, 0) < total_prize(close_call, 7, 1)
+  expect judge(close_call, 7, buying(each(0, 1))) == :sound  // They are worth 35.6 and 37.1.
+  expect judge(close_call, 6, buying(0)) == :passed_over(1)  // Here, 33.6 and 39.0.
+}
