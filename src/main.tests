@@ -113,3 +113,47 @@ test "a shopper who vanishes passes the turn, and their name doesn't unlock thei
     expect seen.ends_with("! You aren't shopping in this round.\n")
   })
 }
+
+test "a turn passes after 90 seconds, and a free thump doesn't buy time" with scenarios {
+  with_server(() => {
+    (first, second) = start_pair()
+    _ = send(first, "thump a b\n")
+    _ = send(second, "thump c d\n")
+    wait(85s)
+    expect send(first, "thump b a\n").ends_with("It's still your turn.\n")
+    wait(6s)
+    expect receive(second).starts_with("{first} takes too long, and misses a turn.\nYour turn")
+  })
+}
+
+test "a round of silent shoppers ends by itself, and the next starts afresh" with scenarios {
+  with_server(() => {
+    _ = start_pair()
+    for _ in 0..2 {
+      wait(10m, jumps: 600)
+      heard = receive("bob")
+      expect heard.count("misses a turn.") == 4
+      expect heard.count("is out of this round.") == 2
+      expect heard.ends_with("Nobody wins.\nType `start` for another round.\n")
+      _ = send("bob", "start\n")
+    }
+  })
+}
+
+test "the clock only runs while somebody else is at the stall" with scenarios {
+  with_server(() => {
+    join("ann")
+    _ = send("ann", "start\n")
+    wait(10m)
+    expect receive("ann") == ""
+
+    join("bob")
+    expect receive("ann") == "bob arrives.\nA turn may take 90 seconds.\n"
+    wait(91s)
+    expect receive("ann").contains("misses a turn.")
+
+    close("bob")
+    wait(10m)
+    expect receive("ann") == "bob leaves.\n"
+  })
+}

@@ -34,6 +34,30 @@ fn leave(stall_name: Str, name: Str) {
   })
 }
 
+// Runs until the server stops.
+pub fn keep_time() {
+  while tasks.sleep(1s) is :woke {
+    now = Clock.monotonic()
+    overdue = shared_state.read(
+      Market,
+      state => state.stalls.keys_where((_, stall) => stall.is_overdue(now)),
+    )
+    for stall_name in overdue {
+      tasks.isolated(() => end_overdue_turn(stall_name, now)) catch why {
+        Log.line("couldn't end an overdue turn: {why}")
+      }
+    }
+  }
+}
+
+fn end_overdue_turn(stall_name: Str, now: MonotonicTime) {
+  shared_state.change(Market, (state, tx) => {
+    edit stall = state.stalls.get_to_edit(stall_name) else return  // Everyone may have just left.
+    stall.end_overdue_turn(now)
+    tx.wake_all(changes_at(stall_name))
+  })
+}
+
 fn changes_at(stall_name: Str) -> tasks.Notify { stall_changed.derive_from_text(stall_name) }
 
 pub fn Place.act(self, action: Action) {

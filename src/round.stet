@@ -152,6 +152,10 @@ pub fn Round.buy(edit self, seat: Seat, melon: Melon) fails Refusal {
   @turn = next_turn(@shoppers, seat)
 }
 
+pub fn Round.skip_turn(edit self) {
+  if @turn is some(seat) { @turn = next_turn(@shoppers, seat) }
+}
+
 // The shopper leaves with no melon. One who has already bought keeps theirs.
 pub fn Round.send_home(edit self, seat: Seat) {
   require seat < @shoppers.size

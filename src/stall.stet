@@ -5,15 +5,22 @@ import ./round { Refusal, Round, Seat, deal, middle_ranks }
 import ./view
 
 const max_visitors = middle_ranks.size
+const turn_seconds = 90
+const max_missed_turns = 3
 const max_outbox_size = 64 << 10  // A client that falls further behind than this is disconnected.
 
 // What a visitor has yet to be sent. If `is_last` is set, their connection ends after that.
 pub data Outbox { text: Text = "", is_last: Bool = false }
 
 // A visitor who came after the round began has no seat, and only watches.
-type Visitor { name: Name, seat: Seat? = none, outbox: Outbox = Outbox {} }
+type Visitor { name: Name, seat: Seat? = none, missed_turns: Int = 0, outbox: Outbox = Outbox {} }
 
-pub type Stall { name: Name, visitors: List<Visitor> = [], round: Round? = none }
+pub type Stall {
+  name: Name,
+  visitors: List<Visitor> = [],
+  round: Round? = none,
+  turn_deadline: MonotonicTime? = none,
+}
 
 pub table TurnedAway | advice: Str {
   name_taken         | "Somebody at that stall has that name. Try another."
@@ -31,6 +38,10 @@ pub fn Stall.join(edit self, name: Name) fails TurnedAway {
   @announce("{name} arrives.")
   @visitors.push(Visitor { name })
   @tell(name, @look(name))
+  if @round is not none and @turn_deadline is none {
+    @restart_clock()
+    @announce_time_limit()
+  }
 }
 
 pub fn Stall.leave(edit self, name: Str) {
@@ -38,6 +49,7 @@ pub fn Stall.leave(edit self, name: Str) {
   @visitors.retain(visitor => visitor.name != name)
   @announce("{name} leaves.")
   if seat is some(vacated) { @send_home(vacated) }
+  if not @has_company() { @turn_deadline = none }
 }
 
 pub fn Stall.act(edit self, name: Str, action: Action) {
@@ -64,11 +76,13 @@ fn Stall.start_round(edit self) {
   @announce("A dozen fresh melons, A to L, are laid out. Order of play: {order}.")
   for seat, shopper in round.shoppers {
     @visitor(shopper.name).seat = seat
+    @visitor(shopper.name).missed_turns = 0
     @tell(shopper.name, view.wish(shopper))
     @tell(shopper.name, "You have {view.coins(shopper.coins)}. Try `thump A B`, or `help`.")
   }
 
   @round = round
+  if @has_company() { @announce_time_limit() }
   @begin_turn()
 }
 
@@ -111,7 +125,36 @@ fn Stall.send_home(edit self, seat: Seat) {
 fn Stall.begin_turn(edit self) {
   round = @current_round()
   mover = round.turn else return @end_round()
+  @restart_clock()
   for edit visitor in @visitors { visitor.outbox.add(view.turn(round, mover, visitor.seat)) }
+}
+
+// Somebody who's alone at a stall keeps nobody waiting, so they can take as long as they like.
+fn Stall.restart_clock(edit self) {
+  @turn_deadline = if @has_company() { Clock.monotonic() + 1s * turn_seconds } else { none }
+}
+
+fn Stall.has_company(self) -> Bool { @visitors.size > 1 }
+
+fn Stall.announce_time_limit(edit self) { @announce("A turn may take {turn_seconds} seconds.") }
+
+pub fn Stall.is_overdue(self, now: MonotonicTime) -> Bool {
+  @turn_deadline is some(deadline) and now >= deadline
+}
+
+pub fn Stall.end_overdue_turn(edit self, now: MonotonicTime) {
+  if not @is_overdue(now) { return }
+  seat = @current_round().turn else panic("the clock stops with the round")
+  name = @current_round().shoppers[seat].name
+  @visitor(name).missed_turns += 1
+  if @visitor(name).missed_turns == max_missed_turns {
+    @announce("{name} has missed {max_missed_turns} turns, and is out of this round.")
+    return @send_home(seat)
+  }
+
+  @announce("{name} takes too long, and misses a turn.")
+  @current_round().skip_turn()
+  @begin_turn()
 }
 
 fn Stall.end_round(edit self) {
@@ -119,6 +162,7 @@ fn Stall.end_round(edit self) {
   @announce(view.results(ranking, @current_round().shoppers))
   @announce("Type `start` for another round.")
   @round = none
+  @turn_deadline = none
   for edit visitor in @visitors { visitor.seat = none }
 }
 

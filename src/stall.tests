@@ -147,3 +147,29 @@ test "what others are told doesn't depend on a shopper's answers or wish" (seed:
   pairs: List<(Melon, Melon)> = [(2, 3), (5, 4), (6, 11), (3, 9)]
   expect told_to_others(stall_with(), pairs) == told_to_others(stall_with(other, 9), pairs)
 }
+
+type Person = ann | bob | cy
+type Event = joins(Person) | leaves(Person) | acts(Person, Action) | time_runs_out
+
+test "the turn always belongs to somebody present, and time ends any round" (events: [Event; 30]) {
+  var stall = stall_with()
+  stall.begin_turn()
+  late = Clock.monotonic() + 1h
+  for event in events {
+    match event {
+      :joins(who) if not stall.names().has(who.name) => stall.join("{who.name}")
+      :leaves(who) if stall.names().has(who.name) => stall.leave(who.name)
+      :acts(who, action) if stall.names().has(who.name) => stall.act(who.name, action)
+      :time_runs_out => stall.end_overdue_turn(late)
+      else => {}
+    }
+
+    if stall.round is some(round) {
+      expect round.turn is some(seat) and stall.visitor(round.shoppers[seat].name).seat == seat
+    }
+  }
+
+  stall.join("watcher")
+  for _ in 0..3 * max_missed_turns { stall.end_overdue_turn(late) }
+  expect stall.round is none
+}
