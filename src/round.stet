@@ -95,7 +95,13 @@ pub fn Round.unsold(self) -> List<Melon> { all_melons.filter(melon => not @is_so
 // theirs.
 pub fn Round.thump(edit self, seat: Seat, first: Melon, second: Melon) -> Hearing fails Refusal {
   require seat < @shoppers.size
-  claim if succeeds { old @turn == seat } else { self == old self }
+  claim succeeds
+    == (old @turn == seat
+      and first != second
+      and not (old self).is_sold(first)
+      and not (old self).is_sold(second)
+      and can_afford(old @shoppers[seat], melons.compare(@ranking, first, second), thump_price))
+  claim if fails { self == old self }
   claim if succeeds {
     result.comparison == melons.compare(@ranking, first, second)
       and is_fair(old self, self, seat, result, thump_price)
@@ -118,16 +124,23 @@ pub fn Round.thump(edit self, seat: Seat, first: Melon, second: Melon) -> Hearin
 // Thumps are numbered from 1. Overhearing doesn't take a turn.
 pub fn Round.overhear(edit self, seat: Seat, number: Int) -> Hearing fails Refusal {
   require seat < @shoppers.size
+  claim succeeds
+    == ((old @shoppers)[seat].is_shopping()
+      and 1 <= number <= @thumps.size
+      and can_afford(old @shoppers[seat], answer(@ranking, @thumps[number - 1]), overhearing_price))
   claim if succeeds { @turn == old @turn } else { self == old self }
   claim if succeeds {
-    result.comparison
-        == melons.compare(@ranking, @thumps[number - 1].first, @thumps[number - 1].second)
+    result.comparison == answer(@ranking, @thumps[number - 1])
       and is_fair(old self, self, seat, result, overhearing_price)
   }
 
   if not @shoppers[seat].is_shopping() { fail Refusal.not_shopping }
   if not 1 <= number <= @thumps.size { fail Refusal.no_such_thump }
   @listen(seat, @thumps[number - 1], overhearing_price)
+}
+
+spec fn can_afford(shopper: Shopper, comparison: Comparison, price: Int) -> Bool {
+  shopper.coins >= price or odds.implies(shopper.heard, comparison)
 }
 
 // What already follows changes nothing. News is remembered, and only its hearer pays for it.
@@ -174,12 +187,16 @@ fn Round.check_turn(self, seat: Seat) fails Refusal {
 fn Round.listen(edit self, seat: Seat, thump: Thump, price: Int) -> Hearing fails Refusal {
   require seat < @shoppers.size, @shoppers[seat].is_shopping()
 
-  comparison = melons.compare(@ranking, thump.first, thump.second)
+  comparison = answer(@ranking, thump)
   match @shoppers[seat].pay_to_hear(comparison, price) {
     :paid => Hearing { comparison, is_free: false }
     :already_known => Hearing { comparison, is_free: true }
     :too_poor => fail Refusal.too_poor
   }
+}
+
+fn answer(ranking: Ranking, thump: Thump) -> Comparison {
+  melons.compare(ranking, thump.first, thump.second)
 }
 
 fn next_turn(shoppers: [Shopper], after: Seat) -> Seat? {
