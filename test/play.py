@@ -1,15 +1,21 @@
 #!/usr/bin/env python3
 """Plays against the built server, over real sockets. PROGRAM is its path, and PORT is a free port."""
+import functools
 import os
+import random
+import re
 import socket
 import subprocess
 
 PORT = int(os.environ["PORT"])
+MELONS = "ABCDEFGHIJKL"
 
 
 class Player:
     def __init__(self, name, stall):
         self.name = name
+        self.heard = set()  # Pairs of (riper, greener).
+        self.coins = 30
         self.socket = socket.create_connection(("127.0.0.1", PORT), timeout=30)
         self.lines = self.socket.makefile("r")
         self.ask(f"join {name} {stall}", "You're at")
@@ -27,12 +33,93 @@ class Player:
         self.socket.sendall(f"{command}\n".encode())
         return self.read_through(mark)
 
+    def knows(self, riper, greener):
+        return riper == greener or any(self.knows(b, greener) for a, b in self.heard if a == riper)
+
+    def is_news(self, a, b):
+        return not self.knows(a, b) and not self.knows(b, a)
+
+    def listen(self, command, pair, price):
+        answer = self.ask(command, "sounds deeper").splitlines()[-1]
+        if self.is_news(*pair):
+            self.coins -= price
+            assert f"You have {self.coins} coin" in answer, answer
+        else:
+            assert "it's free" in answer, answer
+        self.heard.add(re.match(r"(.) sounds deeper than (.)", answer).groups())
+
+    def count_rankings(self, pinned=None):
+        """Counts the rankings that fit, or just those that give `pinned` the wanted rank."""
+        @functools.cache
+        def ways(left):
+            if not left:
+                return 1
+            is_wanted = len(MELONS) - len(left) + 1 == self.wants
+            choices = left & {pinned} if pinned and is_wanted else left
+            blocked = {riper for riper, greener in self.heard if greener in left}
+            return sum(ways(left - {melon}) for melon in choices - blocked)
+
+        return ways(frozenset(MELONS))
+
+    def best_melon(self):
+        """Checks the server's odds, and returns the melon that they put first."""
+        table = self.ask("odds", "worth")
+        assert f"heard: {self.count_rankings():,}\n" in table, table
+        rows = [self.lines.readline().split() for _ in MELONS]
+        for melon, hits, *_ in rows:
+            assert hits == f"{self.count_rankings(melon):,}", (self.heard, rows)
+        return rows[0][0]
+
+
+def full_round():
+    """Six shoppers spend what they can, and check all that they're told."""
+    everyone = {f"p{n}": Player(f"p{n}", "full") for n in range(6)}
+    everyone["p0"].socket.sendall(b"start\n")
+    for player in everyone.values():
+        opening = player.read_through("You want")
+        order = re.search(r"Order of play: (.*)\.", opening)[1].split(", ")
+        player.wants = int(re.search(r"You want rank (\d+)", opening)[1])
+    assert sorted(player.wants for player in everyone.values()) == [4, 5, 6, 7, 8, 9]
+
+    waiting, unsold, number = [everyone[name] for name in order], set(MELONS), 0
+    while waiting:
+        player = waiting.pop(0)
+        player.read_through("Your turn")
+
+        # Overhearing reads past any "Your turn", so each shopper does it on their own turn.
+        if number > 0 and player.coins > 2:
+            player.listen(f"overhear {number}", pair, 1)
+
+        news = [(a, b) for a in unsold for b in unsold if player.is_news(a, b)]
+        if player.coins < 2 or not news:
+            player.bought = player.best_melon()
+            player.ask(f"buy {player.bought}", f"{player.name} buys")
+            unsold.remove(player.bought)
+            continue
+
+        pair, number = random.choice(news), number + 1
+        player.listen(f"thump {pair[0]} {pair[1]}", pair, 2)
+        waiting.append(player)
+
+    rankings = set()
+    for player in everyone.values():
+        results = player.read_through("another round")
+        ranking = "".join(re.search(r"green (.*) overripe", results)[1].split())
+        rankings.add(ranking)
+        assert all(ranking.index(a) > ranking.index(b) for a, b in player.heard), results
+        rank = ranking.index(player.bought) + 1
+        assert f"{player.wants}, and bought {player.bought}, which is rank {rank}:" in results
+    assert len(rankings) == 1
+
 
 def crowd():
-    """Sixty full stalls are open at once."""
+    """Sixty full stalls play at once."""
     stalls = [[Player(f"p{seat}", f"crowd{n}") for seat in range(6)] for n in range(60)]
     for players in stalls:
-        players[0].read_through("p5 arrives.")
+        players[0].ask("start", "You want")
+    for players in stalls:
+        for player in players:
+            player.ask("odds", "479,001,600")
 
 
 def main():
@@ -40,6 +127,7 @@ def main():
     server = subprocess.Popen(command, stdout=subprocess.PIPE, text=True)
     try:
         assert server.stdout.readline().startswith("listening on")
+        full_round()
         crowd()
         server.terminate()
         assert server.wait(10) == 0
