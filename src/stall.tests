@@ -104,6 +104,14 @@ test "equal scores tie, and a buyer who has left still counts" {
   expect stall.ask("bob", "buy g").contains("It's a tie: ann, bob.")
 }
 
+test "a lone shopper gets a score, but isn't called the winner" {
+  var stall = Stall("test")
+  stall.join("ann")
+  _ = stall.ask("ann", "start")
+  results = stall.ask("ann", "buy a")
+  expect results.contains("Score: ") and not results.contains("wins")
+}
+
 test "nobody wins without a melon" {
   var stall = stall_with()
   stall.leave("bob")

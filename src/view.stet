@@ -118,13 +118,16 @@ pub fn results(ranking: Ranking, shoppers: [Shopper]) -> Text {
     )
   }
 
-  lines.push(match verdict.winners(ranking, shoppers) {
+  if shoppers.size > 1 { lines.push(outcome(verdict.winners(ranking, shoppers))) }
+  lines.join("\n")
+}
+
+fn outcome(winners: [Text]) -> Text {
+  match winners {
     [] => "Nobody wins."
     [winner] => "{winner} wins!"
     tied => "It's a tie: {tied.join(", ")}."
-  })
-
-  lines.join("\n")
+  }
 }
 
 fn review(ranking: Ranking, shopper: Shopper, purchase: Purchase) -> Text {
