@@ -131,9 +131,7 @@ fn riper_sets(heard: [Comparison]) -> RiperSets {
   claim records(result, heard)
 
   var sets: RiperSets = [0; melon_count]
-  for at, comparison in heard {
-    invariant records(sets, heard[..at])
-
+  for comparison in heard {
     sets[comparison.greener] = including(sets[comparison.greener], comparison.riper)
   }
 

@@ -79,17 +79,6 @@ spec fn placing(heard: [Comparison], set: MelonSet, limit: Int, melon: Melon, at
   orders(set, limit).count(order => fits(order, heard) and order.get(at) == melon)
 }
 
-proof fn disjoint_means(a: MelonSet, b: MelonSet) {
-  claim ((a & b) == 0)
-    == every melon in 0..melon_count { not (has(a, melon) and has(b, melon)) } by bits
-}
-
-proof fn fits_one_more(heard: [Comparison], start: [Melon], last: Melon) {
-  claim fits(start + [last], heard)
-    == (fits(start, heard)
-      and every melon in start { not heard.has(Comparison { riper: melon, greener: last }) })
-}
-
 proof fn counts_ending_in(
   heard: [Comparison],
   riper: RiperSets,
@@ -116,14 +105,10 @@ proof fn counts_ending_in(
   if starts.last() is some(start) {
     earlier = starts[..starts.size - 1]
     counts_ending_in(heard, riper, set, last, earlier, melon, at)
-    prove ending_in(starts, last) == ending_in(earlier, last) + [start + [last]]
     prove start.size == size_of(without(set, last)) by { arranges_means(start, without(set, last)) }
-    prove fits(start + [last], heard)
-        == (fits(start, heard) and can_be_ripest(riper, set, last)) by {
-      arranges_means(start, without(set, last))
-      fits_one_more(heard, start, last)
-      disjoint_means(without(set, last), riper[last])
-    }
+
+    // The heart of it: whether `last` may come next depends on the set, and not on its order.
+    prove fits(start + [last], heard) == (fits(start, heard) and can_be_ripest(riper, set, last))
   }
 }
 
@@ -215,11 +200,6 @@ spec fn is_partly_tallied(
   }
 }
 
-proof fn nothing_pending(heard: [Comparison], endings: [Int], below: Int, melon: Melon, at: Int) {
-  require 0 <= below <= endings.size, every set in 0..below { endings[set] == 0 }
-  claim pending(heard, endings, below, melon, at) == 0
-}
-
 proof fn pending_grows(
   heard: [Comparison],
   endings: [Int],
@@ -251,8 +231,6 @@ proof fn tally_starts(heard: [Comparison], endings: [Int], places: PlaceCounts) 
 
   prove every melon in 0..melon_count {
     every at in 0..melon_count { pending(heard, endings, whole_stall, melon, at) == 0 }
-  } by {
-    nothing_pending(heard, endings, whole_stall, melon, at)
   }
 }
 
@@ -358,6 +336,4 @@ proof fn implied_unless_opposite_fits(
   } by {
     fits_one_way(order, heard, comparison, opposite)
   }
-
-  count_range(all_rankings(), order => fits(order, heard + [opposite]))
 }
