@@ -13,3 +13,16 @@
 5. No other shopper wants my rank, and no melon is sold twice.
 6. My purchase is judged wise by what I had heard, and never by how it turned out.
 7. Nobody takes my turn, and a shopper who vanishes or falls silent can't hold up the round for good.
+
+## Other rules
+- Nothing is saved, and there are no accounts. Anyone who knows a stall's name can join it, and scores don't carry over between rounds.
+- Capitals make no difference. A name is 1 to 16 ASCII letters or digits, and is unique at its stall.
+- A stall holds six people. Whoever comes during a round watches it, and plays in the next.
+- The order of play is drawn afresh for each round.
+- A shopper who disconnects, or is put out, before buying scores nothing and can't return to that round. One who has bought keeps their score.
+- Everyone sees who pays to overhear which thump, and each shopper's coins. A free comparison isn't announced or numbered.
+- A sold melon can't be thumped, but its earlier thumps can be overheard. Its rank stays secret until the end, and it still counts in the odds.
+- Chances and worths are shown rounded down. Verdicts use the exact numbers.
+- Equal scores tie, and a round with one shopper names no winner.
+- A refusal begins with `! `. Before `join`, a line that isn't a command or is over 256 bytes ends the connection. After it, such a line is only refused.
+- A connection ends after 5 silent minutes before `join`, or 3 silent hours after it, or when it's 64 KB behind in reading.

@@ -1,3 +1,54 @@
 # Thumping for the Middle
 
-A drafting game about melons, which players reach with a line-by-line TCP client.
+A drafting game for one to six players, served over TCP. A dozen melons, A to L, are secretly ranked from 1 (green) to 12 (overripe). Each shopper secretly wants a different rank from 4 to 9, and hunts for it by ear: of two melons, the riper sounds deeper.
+
+    stet build
+    tmp/main --listen 127.0.0.1:9000
+
+Each player connects with a line-by-line client, such as `nc 127.0.0.1 9000`, and types:
+
+| Command | What it does |
+|-|-|
+| `join NAME`, or `join NAME STALL` | Walks up to the stall called `market`, or to one that you and your friends name. |
+| `start` | Begins a round with everyone at the stall. Each gets 30 coins. |
+| `thump A B` | Tells you which sounds deeper, for 2 coins and your turn. The others see only the pair, and a number for it. |
+| `overhear N` | Tells you the answer to any earlier thump, for 1 coin. It needn't be your turn. |
+| `buy A` | Takes a melon on your turn, and ends your shopping. It needs no coins. |
+| `look` | Shows the melons, the shoppers and the thumps, with the answers that you know. |
+| `odds` | Counts the rankings that fit what you've heard, and gives each melon's chance and *worth*, which is its average prize over those rankings. |
+| `help`, `quit` | Lists the commands, or leaves. |
+
+A comparison that follows from what you've heard costs neither coins nor your turn. Unless you're alone at the stall, a turn passes after 90 seconds, and your third missed turn puts you out of the round.
+
+You score 100 for your exact rank, or 30 if you're one off, plus the coins that you have left. When everyone's done, the melons are cut open:
+
+       rank   1  2  3  4  5  6  7  8  9 10 11 12
+      green   B  K  H  L  E  F  G  J  A  C  I  D  overripe
+    bob wanted rank 7, and bought G, which is rank 7: WISE
+      Rankings that fit and made it right: 86,400 of 172,800 (50.0%)
+      It was worth 65.0, a good buy.
+      Score: 100 + 10 coins = 110
+    ann wanted rank 6, and bought E, which is rank 5: LUCKY
+      Rankings that fit and made it right: 39,916,800 of 479,001,600 (8.3%)
+      It was worth 13.3, a long shot.
+      Score: 30 + 30 coins = 60
+    bob wins!
+
+A purchase is **wise** if it was worth at least 30, and at least nine tenths as much as the best melon still on the stall. Any other is **lucky** if it won more than it was worth. A wise one that won less is also called unlucky.
+
+## What's proved
+These hold for every call of the game's rules that returns.
+- All that any shopper has heard agrees with the round's ranking, and no move changes that ranking.
+- The counts behind the odds are exactly the number of rankings that fit the comparisons they're given, in all and for each melon at each rank.
+- A thump or an overhearing is free, and changes nothing, exactly when every ranking that fits what the shopper has heard gives the same answer. Otherwise that shopper alone pays its price and learns the answer.
+- No two shoppers want the same rank, and no melon is sold twice.
+- Only the shopper whose turn it is can thump or buy. A legal move is never refused, and a refused one changes nothing.
+- Given each melon's worth, a purchase is called wise by the rule above, whatever rank it turned out to have.
+
+## What's only tested
+- All that players type and are shown, including that your odds are counted from your own comparisons, and that your answers and your wanted rank aren't shown to others.
+- Prizes, worth, luck, scores and winners.
+- Joining, leaving, the order of turns, the turn clock and shutdown.
+- That a deal can put any melon at any rank. That it has each melon once is checked on every deal.
+
+The rules are in src/round.stet, the counting in src/odds.stet and the verdicts in src/verdict.stet. test/play.py plays a six-shopper round against the built server, and recounts the odds by itself.
