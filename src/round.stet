@@ -22,6 +22,14 @@ pub type Round {
   claim every shopper in @shoppers { fits(@ranking, shopper.heard) }
   claim every method { @ranking == old @ranking }
 
+  // Only a thump changes the list of thumps.
+  claim every method except [thump] { @thumps == old @thumps }
+
+  // Whoever overhears a thump gets the answer that its thumper got.
+  claim every thump in @thumps {
+    thump.seat < @shoppers.size and @shoppers[thump.seat].heard.has(answer(@ranking, thump))
+  }
+
   // No two shoppers want the same rank, or have bought the same melon.
   claim every i, a in @shoppers {
     every j, b in @shoppers {
@@ -105,6 +113,10 @@ pub fn Round.thump(edit self, seat: Seat, first: Melon, second: Melon) -> Hearin
   claim if succeeds {
     result.comparison == melons.compare(@ranking, first, second)
       and is_fair(old self, self, seat, result, thump_price)
+  }
+
+  claim if succeeds and not result.is_free {
+    @thumps == old @thumps + [Thump { seat, first, second }]
   }
 
   @check_turn(seat)

@@ -18,6 +18,19 @@ test "a thump is paid for, heard by one shopper, and passes the turn" {
   expect round.turn == bob
 }
 
+test "paid thumps are listed as they were asked, and are overheard by their numbers" {
+  var round = round_of(2)
+  _ = round.thump(ann, 7, 2)
+  _ = round.thump(bob, 3, 9)
+  expect round.thump(ann, 2, 7).is_free
+  expect round.overhear(ann, 2).comparison == Comparison { riper: 9, greener: 3 }
+  expect round.overhear(bob, 1).comparison == Comparison { riper: 7, greener: 2 }
+  round.buy(ann, 7)
+  round.send_home(bob)
+  expect round.thumps
+    == [Thump { seat: ann, first: 7, second: 2 }, Thump { seat: bob, first: 3, second: 9 }]
+}
+
 test "anyone who's shopping can overhear, at any time, and pays only once" {
   var round = round_of(3)
   _ = round.thump(ann, 0, 1)
