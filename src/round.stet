@@ -1,7 +1,7 @@
 // The rules of one round. Only this module sees the ranking until the round is over.
-import ./melons { Comparison, Melon, Rank, Ranking, all_melons, fits }
+import ./melons { Comparison, Melon, Rank, Ranking, all_melons, fits, melon_count }
 import ./odds
-import ./shopper { Purchase, Shopper, overhearing_price, thump_price }
+import ./shopper { Purchase, Shopper, overhearing_price, starting_coins, thump_price }
 
 // The ranks that shoppers may want.
 pub const middle_ranks: List<Rank> = [4, 5, 6, 7, 8, 9]
@@ -39,6 +39,20 @@ pub type Round {
     }
   }
 
+  // Every shopper keeps their seat and their wish.
+  claim every method {
+    @shoppers.size == old @shoppers.size and every seat, was in old @shoppers {
+      @shoppers[seat].name == was.name and @shoppers[seat].wants == was.wants
+    }
+  }
+
+  // Nobody pays or hears anything, except by a thump or an overhearing.
+  claim every pub method except [thump, overhear] {
+    every seat, was in old @shoppers {
+      @shoppers[seat].coins == was.coins and @shoppers[seat].heard == was.heard
+    }
+  }
+
   // Nothing about a shopper changes once they've left, so they're judged by what they knew then.
   claim every method {
     every seat, was in old @shoppers { was.is_shopping() or @shoppers.get(seat) == was }
@@ -69,6 +83,14 @@ pub fn Round.new(ranking: Ranking, wishes: [(Text, Rank)]) -> Round {
     every i in 0..j { wishes[i].1 != wishes[j].1 }
   }
 
+  claim result.ranking == ranking and result.thumps.is_empty() and result.turn == 0
+  claim result.shoppers.size == wishes.size and every seat, shopper in result.shoppers {
+    (shopper.name, shopper.wants) == wishes[seat]
+      and shopper.is_shopping()
+      and shopper.coins == starting_coins
+      and shopper.heard.is_empty()
+  }
+
   Round { ranking, shoppers: wishes.map(((name, wants)) => Shopper(name, wants)), turn: 0 }
 }
 
@@ -97,7 +119,19 @@ pub fn Round.is_sold(self, melon: Melon) -> Bool {
   @shoppers.any(shopper => shopper.has_bought(melon))
 }
 
-pub fn Round.unsold(self) -> List<Melon> { all_melons.filter(melon => not @is_sold(melon)) }
+pub fn Round.unsold(self) -> List<Melon> {
+  claim lists_unsold(result, @shoppers)
+
+  all_melons.filter(melon => not @is_sold(melon))
+}
+
+spec fn lists_unsold(listed: [Melon], shoppers: [Shopper]) -> Bool {
+  every melon in 0..melon_count {
+    listed.has(melon) != any shopper in shoppers {
+      shopper.status is :bought(purchase) and purchase.melon == melon
+    }
+  }
+}
 
 // If the shopper could have worked the answer out, this only reminds them, and the turn stays
 // theirs.
@@ -116,7 +150,7 @@ pub fn Round.thump(edit self, seat: Seat, first: Melon, second: Melon) -> Hearin
   }
 
   claim if succeeds and not result.is_free {
-    @thumps == old @thumps + [Thump { seat, first, second }]
+    @thumps == old @thumps + [Thump { seat, first, second }] and has_passed_turn(self, seat)
   }
 
   @check_turn(seat)
@@ -163,13 +197,40 @@ spec fn is_fair(before: Round, after: Round, seat: Seat, hearing: Hearing, price
   not hearing.is_free
     and now.coins == was.coins - price
     and now.heard == was.heard + [hearing.comparison]
-    and after.shoppers == before.shoppers.with_item_at(seat, now)
+    and now.is_shopping()
+    and changes_only(before, after, seat)
+}
+
+spec fn changes_only(before: Round, after: Round, seat: Seat) -> Bool {
+  every other, was in before.shoppers { other == seat or after.shoppers.get(other) == was }
+}
+
+// Whether the turn is with the first shopper after this seat, going round, who's still shopping.
+spec fn has_passed_turn(round: Round, seat: Seat) -> Bool {
+  every other, shopper in round.shoppers {
+    if shopper.is_shopping() {
+      round.turn is some(next) and seats_along(round, seat, next) <= seats_along(round, seat, other)
+    }
+  }
+}
+
+spec fn seats_along(round: Round, from: Int, to: Int) -> Int {
+  if to > from { to - from } else { to - from + round.shoppers.size }
 }
 
 pub fn Round.buy(edit self, seat: Seat, melon: Melon) fails Refusal {
   require seat < @shoppers.size
   claim succeeds == (old @turn == seat and not (old self).is_sold(melon))
-  claim if succeeds { @shoppers[seat].has_bought(melon) } else { self == old self }
+  claim if fails { self == old self }
+  claim if succeeds {
+    changes_only(old self, self, seat) and has_passed_turn(self, seat)
+  }
+
+  claim if succeeds {
+    @shoppers[seat].status is :bought(purchase)
+      and purchase.melon == melon
+      and lists_unsold(purchase.choices, old @shoppers)
+  }
 
   @check_turn(seat)
   if @is_sold(melon) { fail Refusal.sold }
@@ -178,13 +239,18 @@ pub fn Round.buy(edit self, seat: Seat, melon: Melon) fails Refusal {
 }
 
 pub fn Round.skip_turn(edit self) {
+  claim @shoppers == old @shoppers
+  claim if old @turn is some(seat) { has_passed_turn(self, seat) }
+
   if @turn is some(seat) { @turn = next_turn(@shoppers, seat) }
 }
 
 // The shopper leaves with no melon. One who has already bought keeps theirs.
 pub fn Round.send_home(edit self, seat: Seat) {
   require seat < @shoppers.size
-  claim not @shoppers[seat].is_shopping()
+  claim if (old @shoppers)[seat].is_shopping() { @shoppers[seat].status is :went_home }
+  claim changes_only(old self, self, seat)
+  claim if old @turn == seat { has_passed_turn(self, seat) } else { @turn == old @turn }
 
   if not @shoppers[seat].is_shopping() { return }
   @shoppers[seat].status = :went_home

@@ -1,5 +1,3 @@
-import ./shopper { starting_coins }
-
 const ann = 0
 const bob = 1
 
@@ -62,6 +60,30 @@ test "a buyer leaves, and takes the melon along" {
   _ = round.thump(bob, 4, 6)
   expect round.turn == bob
   expect round.revealed_ranking() is none
+}
+
+test "a purchase records the melons that the buyer could have had" {
+  var round = round_of(3)
+  round.buy(ann, 5)
+  round.buy(bob, 0)
+  round.buy(2, 11)
+  expect round.shoppers[bob].status
+    == :bought(Purchase { melon: 0, choices: [0, 1, 2, 3, 4, 6, 7, 8, 9, 10, 11] })
+}
+
+test "the turn goes round in order, past those who have left" {
+  var round = round_of(5), turns = List<Seat?>()
+  round.send_home(3)
+  _ = round.thump(ann, 0, 1)
+  round.buy(bob, 2)
+  for _ in 0..4 {
+    turns.push(round.turn)
+    round.skip_turn()
+  }
+
+  expect turns == [2, 4, 0, 2]
+  round.send_home(4)
+  expect round.turn == ann
 }
 
 test "a deal can put any melon at any rank, and anyone first with any middle rank" {
