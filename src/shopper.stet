@@ -35,6 +35,16 @@ pub fn Shopper.has_bought(self, melon: Melon) -> Bool {
 
 // How two melons compare, if that follows from what the shopper has heard.
 pub fn Shopper.deduce(self, first: Melon, second: Melon) -> Comparison? {
+  require first != second
+
+  spec one_way = Comparison { riper: first, greener: second }
+  spec other_way = Comparison { riper: second, greener: first }
+  claim if result is some(known) {
+    (known == one_way or known == other_way) and odds.implies(@heard, known)
+  } else {
+    not odds.implies(@heard, one_way) and not odds.implies(@heard, other_way)
+  }
+
   ways = [
     Comparison { riper: first, greener: second },
     Comparison { riper: second, greener: first },

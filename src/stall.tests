@@ -55,6 +55,16 @@ test "a look shows only the answers that the viewer knows" {
     """
 }
 
+test "a look fills in a rival's thump once the viewer could work it out" {
+  var stall = stall_with()
+  _ = stall.ask("ann", "thump a b")
+  _ = stall.ask("bob", "thump a c")
+  expect stall.ask("ann", "look").contains("#2  A ? C  bob")
+  _ = stall.ask("ann", "thump b c")
+  expect stall.ask("ann", "look").contains("#2  C > A  bob")
+  expect stall.ask("bob", "look").contains("#3  B ? C  ann")
+}
+
 test "the odds count what the shopper heard, and not what a rival did" {
   var stall = stall_with()
   _ = stall.ask("ann", "thump a b")

@@ -13,6 +13,9 @@ pub const least_wise_worth = near_prize
 const least_wise_percent = 90
 
 pub fn prize(wants: Rank, rank: Rank) -> Int {
+  claim result
+    == exact_prize * Int(rank == wants) + near_prize * Int(rank == wants - 1 or rank == wants + 1)
+
   match (rank - wants).abs() {
     0 => exact_prize
     1 => near_prize
@@ -21,6 +24,16 @@ pub fn prize(wants: Rank, rank: Rank) -> Int {
 }
 
 pub fn score(ranking: Ranking, shopper: Shopper) -> Int {
+  claim if shopper.status is :bought(purchase) {
+    every rank in 1..=melon_count {
+      if ranking[rank - 1] == purchase.melon {
+        result == prize(shopper.wants, rank) + shopper.coins
+      }
+    }
+  } else {
+    result == 0
+  }
+
   :bought(purchase) = shopper.status else return 0
   prize(shopper.wants, melons.rank_of(ranking, purchase.melon)) + shopper.coins
 }
@@ -34,8 +47,26 @@ pub fn winners(ranking: Ranking, shoppers: [Shopper]) -> List<Text> {
 
 // A melon's prizes, added up over the rankings that fit. Its worth is this divided by `odds.total`.
 pub fn total_prize(odds: Odds, wants: Rank, melon: Melon) -> Int {
+  spec exact = exact_prize * odds.with_rank(melon, wants)
+  spec one_under = if wants > 1 { near_prize * odds.with_rank(melon, wants - 1) } else { 0 }
+  spec one_over = if wants < melon_count {
+    near_prize * odds.with_rank(melon, wants + 1)
+  } else {
+    0
+  }
+
+  claim result == one_under + exact + one_over
+
   var total = 0
-  for rank in 1..=melon_count { total += odds.with_rank(melon, rank) * prize(wants, rank) }
+  for rank in 1..=melon_count {
+    invariant total
+      == (if rank >= wants { one_under } else { 0 })
+        + (if rank > wants { exact } else { 0 })
+        + (if rank > wants + 1 { one_over } else { 0 })
+
+    total += odds.with_rank(melon, rank) * prize(wants, rank)
+  }
+
   total
 }
 
@@ -73,6 +104,15 @@ pub table Verdict | words: Str {
 // Luck is winning more or less than the melon was worth. `rank` is the one that it really had.
 pub fn verdict(odds: Odds, wants: Rank, purchase: Purchase, rank: Rank) -> Verdict {
   claim (result is :wise | :unlucky) == (judge(odds, wants, purchase) is :sound)
+
+  spec won = prize(wants, rank) * odds.total
+  spec expected = total_prize(odds, wants, purchase.melon)
+  claim match result {
+    :wise => won >= expected
+    :unlucky => won < expected
+    :lucky => won > expected
+    :rash => won <= expected
+  }
 
   luck = prize(wants, rank) * odds.total - total_prize(odds, wants, purchase.melon)
   if judge(odds, wants, purchase) is :sound {
