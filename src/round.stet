@@ -2,6 +2,7 @@
 import ./melons { Comparison, Melon, Rank, Ranking, all_melons, fits, melon_count }
 import ./odds
 import ./shopper { Purchase, Shopper, overhearing_price, starting_coins, thump_price }
+import ./shuffle { shuffled }
 
 // The ranks that shoppers may want.
 pub const middle_ranks: List<Rank> = [4, 5, 6, 7, 8, 9]
@@ -98,15 +99,24 @@ pub fn Round.new(ranking: Ranking, wishes: [(Text, Rank)]) -> Round {
 pub fn deal(names: [Text]) -> Round {
   require 1 <= names.size <= middle_ranks.size
 
+  // Each comes from a shuffle of its own, so that one tells nothing about another.
+  claim shuffled.calls.size == 3
+  claim any shuffled<Melon>(items) returned order {
+    items == all_melons and result.ranking == order
+  }
+
+  claim any shuffled<Rank>(items) returned ranks {
+    items == middle_ranks
+      and every seat, shopper in result.shoppers { ranks.get(seat) == shopper.wants }
+  }
+
+  claim any shuffled<Text>(items) returned order {
+    items == names and order == result.shoppers.map(shopper => shopper.name)
+  }
+
   order = shuffled(names)
   ranks = shuffled(middle_ranks)
   Round(shuffled(all_melons), List.filled_by(order.size, seat => (order[seat], ranks[seat])))
-}
-
-fn shuffled<T: Copy>(items: [T]) -> List<T> {
-  var mixed = List<T>()
-  for item in items { mixed.insert(Random.below(mixed.size + 1), item) }
-  mixed
 }
 
 pub fn Round.revealed_ranking(self) -> Ranking? {

@@ -1,3 +1,5 @@
+import clock { FakeRandom }
+
 const ann = 0
 const bob = 1
 
@@ -95,6 +97,24 @@ test "a deal can put any melon at any rank, and anyone first with any middle ran
   }
 
   expect (places.size, openings.size) == (144, 12)
+}
+
+// Each count should be near 1,000, and chance alone moves it by about 30.
+test "a deal favors no rank, wish or opener, and a wish says nothing of the ranking"
+    with Random = FakeRandom.new() {
+  var places = Map<(Int, Int), Int>(), openings = Map<(Text, Int), Int>()
+  var wanted_melons = Map<Int, Int>()
+  for _ in 0..12_000 {
+    round = deal(["ann", "bob"])
+    opener = round.shoppers[0]
+    for at, melon in round.ranking { places.increment((at, melon)) }
+    openings.increment((opener.name, opener.wants))
+    wanted_melons.increment(round.ranking[opener.wants - 1])
+  }
+
+  counts = places.values() + openings.values() + wanted_melons.values()
+  expect counts.size == 144 + 12 + 12
+  expect counts.filter(count => not 870 <= count <= 1130) == []
 }
 
 // With few melons, chains of comparisons are common.
