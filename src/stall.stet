@@ -2,6 +2,7 @@
 import ./command { Action, Move, Name }
 import ./melons { letter }
 import ./round { Refusal, Round, Seat, deal, middle_ranks }
+import ./shopper { Shopper }
 import ./view
 
 const max_visitors = middle_ranks.size
@@ -21,6 +22,18 @@ pub type Stall {
   round: Round? = none,
   turn_deadline: MonotonicTime? = none,
 }
+  // A name picks out one visitor, and their seat is the one that was dealt to that name.
+  claim every i, a in @visitors {
+    every j, b in @visitors { i == j or a.name != b.name }
+  }
+
+  claim every visitor in @visitors {
+    if visitor.seat is some(seat) {
+      @round is some(round)
+        and seat < round.shoppers.size
+        and round.shoppers[seat].name == visitor.name
+    }
+  }
 
 pub table TurnedAway | advice: Str {
   name_taken         | "Somebody at that stall has that name. Try another."
@@ -32,6 +45,13 @@ pub fn Stall.new(name: Name) -> Stall { Stall { name } }
 pub fn Stall.is_deserted(self) -> Bool { @visitors.is_empty() }
 
 pub fn Stall.join(edit self, name: Name) fails TurnedAway {
+  claim succeeds
+    == (old @visitors.size < max_visitors and every other in old @visitors { other.name != name })
+
+  // Taking the name of a shopper who has gone doesn't give you their seat.
+  claim if succeeds { @visitor(name).seat is none }
+  claim @round == old @round
+
   if @visitors.any(visitor => visitor.name == name) { fail TurnedAway.name_taken }
   if @visitors.size >= max_visitors { fail TurnedAway.stall_full }
 
@@ -53,6 +73,14 @@ pub fn Stall.leave(edit self, name: Str) {
 }
 
 pub fn Stall.act(edit self, name: Str, action: Action) {
+  // A move is made for the player who sent it, just as they sent it.
+  spec own_seat = (old self).visitor(name).seat
+  claim before Round.thump(_, seat, a, b) { own_seat == seat and action == :play(:thump(a, b)) }
+  claim before Round.overhear(_, seat, n) { own_seat == seat and action == :play(:overhear(n)) }
+  claim before Round.buy(_, seat, melon) { own_seat == seat and action == :play(:buy(melon)) }
+
+  claim leaves_others_alone(old self, self, name)
+
   match action {
     :start if @round is none => @start_round()
     :start => @tell(name, "! A round is under way.")
@@ -60,6 +88,15 @@ pub fn Stall.act(edit self, name: Str, action: Action) {
     :play(_) if @round is none => @tell(name, "! Type `start` to begin a round first.")
     :play(move) => @play(name, move) catch refusal { @tell(name, "! {refusal.advice}") }
   }
+}
+
+// Nothing that a player types can spend another's coins, buy for them or cut their turn short.
+spec fn leaves_others_alone(before: Stall, after: Stall, name: Str) -> Bool {
+  was = before.round else return true
+  had_turn = was.turn is some(mover) and was.shoppers[mover].name == name
+  now = after.round else return had_turn or was.turn is none
+  (had_turn or (now.turn == was.turn and after.turn_deadline == before.turn_deadline))
+    and every seat, other in was.shoppers { other.name == name or now.shoppers.get(seat) == other }
 }
 
 fn Stall.look(self, name: Str) -> Text {
@@ -74,19 +111,26 @@ fn Stall.start_round(edit self) {
   round = deal(@names())
   order = round.shoppers.map(shopper => shopper.name).join(", ")
   @announce("A dozen fresh melons, A to L, are laid out. Order of play: {order}.")
-  for seat, shopper in round.shoppers {
-    @visitor(shopper.name).seat = seat
-    @visitor(shopper.name).missed_turns = 0
-    @tell(shopper.name, view.wish(shopper))
-    @tell(shopper.name, "You have {view.coins(shopper.coins)}. Try `thump A B`, or `help`.")
-  }
-
+  for edit visitor in @visitors { visitor.take_seat(round.shoppers) }
   @round = round
   if @has_company() { @announce_time_limit() }
   @begin_turn()
 }
 
+fn Visitor.take_seat(edit self, shoppers: [Shopper]) {
+  claim @name == old @name
+  claim @seat is some(seat) and seat < shoppers.size and shoppers[seat].name == @name
+
+  seat = shoppers.find_where(shopper => shopper.name == @name) else panic("everyone is dealt in")
+  @seat = seat
+  @missed_turns = 0
+  @outbox.add(view.wish(shoppers[seat]))
+  @outbox.add("You have {view.coins(shoppers[seat].coins)}. Try `thump A B`, or `help`.")
+}
+
 fn Stall.play(edit self, name: Str, move: Move) fails Refusal {
+  claim leaves_others_alone(old self, self, name)
+
   seat = @visitor(name).seat else fail Refusal.not_shopping
   match move {
     :odds =>
@@ -123,6 +167,8 @@ fn Stall.send_home(edit self, seat: Seat) {
 
 // Ends the round instead, if nobody is left to take a turn.
 fn Stall.begin_turn(edit self) {
+  claim @round is none or @round == old @round
+
   round = @current_round()
   mover = round.turn else return @end_round()
   @restart_clock()

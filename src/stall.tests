@@ -129,6 +129,23 @@ test "nobody wins without a melon" {
   expect stall.take_outbox("cy").text.contains("and went home with nothing.\nNobody wins.\n")
 }
 
+test "whatever the order of play, each player is told their own wish and acts for themselves" {
+  for _ in 0..20 {
+    var stall = Stall("test")
+    for name in ["ann", "bob", "cy"] { stall.join("{name}") }
+    stall.act("ann", :start)
+    shoppers = copy stall.current_round().shoppers
+    for shopper in shoppers {
+      expect stall.take_outbox(shopper.name).text.contains("You want rank {shopper.wants} ")
+    }
+
+    expect stall.ask(shoppers[1].name, "buy a") == "! It isn't your turn.\n"
+    _ = stall.ask(shoppers[0].name, "thump a b")
+    _ = stall.ask(shoppers[2].name, "overhear 1")
+    expect stall.current_round().shoppers.map(shopper => shopper.coins) == [28, 30, 29]
+  }
+}
+
 test "nobody can restart a round that's under way" {
   var stall = stall_with()
   expect stall.ask(each("ann", "cy"), "start") == "! A round is under way.\n"
