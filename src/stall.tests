@@ -186,19 +186,22 @@ test "what others are told doesn't depend on a shopper's answers or wish" (seed:
 type Person = ann | bob | cy
 type Event = joins(Person) | leaves(Person) | acts(Person, Action) | time_runs_out
 
+fn Stall.undergo(edit self, event: Event) {
+  match event {
+    :joins(who) => @join("{who.name}") catch _ {}
+    :leaves(who) if @names().has(who.name) => @leave(who.name)
+    :acts(who, action) if @names().has(who.name) => @act(who.name, action)
+    :time_runs_out => @end_overdue_turn(Clock.monotonic() + 1h)
+    else => {}
+  }
+}
+
 test "the turn always belongs to somebody present, and time ends any round" (events: [Event; 30]) {
   var stall = stall_with()
   stall.begin_turn()
   late = Clock.monotonic() + 1h
   for event in events {
-    match event {
-      :joins(who) if not stall.names().has(who.name) => stall.join("{who.name}")
-      :leaves(who) if stall.names().has(who.name) => stall.leave(who.name)
-      :acts(who, action) if stall.names().has(who.name) => stall.act(who.name, action)
-      :time_runs_out => stall.end_overdue_turn(late)
-      else => {}
-    }
-
+    stall.undergo(event)
     if stall.round is some(round) {
       expect round.turn is some(seat) and stall.visitor(round.shoppers[seat].name).seat == seat
     }
@@ -207,4 +210,95 @@ test "the turn always belongs to somebody present, and time ends any round" (eve
   stall.join("watcher")
   for _ in 0..3 * max_missed_turns { stall.end_overdue_turn(late) }
   expect stall.round is none
+}
+
+// Mostly thumps, so that rounds last until somebody's coins run out.
+fn random_event(edit rng: random.Rng, stall: Stall) -> Event {
+  anyone = Person.all[rng.below(Person.all.size)]
+  mover = if stall.round is some(round) and round.turn is some(seat) {
+    Person.from_name(round.shoppers[seat].name) else panic("that's nobody")
+  } else {
+    return if rng.below(3) == 0 { :acts(anyone, :start) } else { :joins(anyone) }
+  }
+
+  who = if rng.below(4) == 0 { anyone } else { mover }
+  (melon, other) = (all_melons[rng.below(12)], all_melons[rng.below(12)])
+  match rng.below(200) {
+    0 => :leaves(anyone)
+    1..=3 => :acts(who, :play(:buy(melon)))
+    4..=7 => :time_runs_out
+    8..=13 => :joins(anyone)
+    14..=16 => :acts(anyone, :start)
+    17..=22 => :acts(anyone, :play(:odds))
+    23..=30 => :acts(anyone, :look)
+    31..=80 => :acts(anyone, :play(:overhear(rng.below(12))))
+    else => :acts(who, :play(:thump(melon, other)))
+  }
+}
+
+// What a viewer may know of a round: each shopper's name and coins, and their own wish and answers.
+fn Stall.known_to(self, viewer: Person) -> Text {
+  round = @round else return ""
+  own_seat = @visitors.first_where(visitor => visitor.name == viewer.name)?.seat
+  purses = round.shoppers.map(shopper => (shopper.name, shopper.coins))
+  seat = own_seat else return "{purses}"
+  "{purses} {round.shoppers[seat].wants} {round.shoppers[seat].heard}"
+}
+
+// Plays the same events at two stalls that have different rankings and wishes, leaving out those
+// that would give the viewer a different answer, or cost somebody coins at only one stall.
+// Returns all that the viewer was told at both.
+fn told_at_twin_stalls(viewer: Person, seed: u64, event_count: Int) -> Text {
+  var rng = random.new(seed), stall = Stall("test"), twin = Stall("test"), told = ""
+  for _ in 0..event_count {
+    event = random_event(edit rng, stall)
+    var next = copy stall, next_twin = copy twin
+    next.undergo(event)
+    next_twin.undergo(event)
+    while stall.round is none and next.known_to(viewer) != next_twin.known_to(viewer) {
+      next_twin = twin  // Deal again.
+      next_twin.undergo(event)
+    }
+
+    if next.known_to(viewer) != next_twin.known_to(viewer) { continue }
+    has_ended = stall.round is not none and next.round is none
+    (stall, twin) = (next, next_twin)
+    if not stall.names().has(viewer.name) { continue }
+    (here, there) = (stall.take_outbox(viewer.name).text, twin.take_outbox(viewer.name).text)
+    news = here.cut_text("The melons are cut open!").0
+    expect if has_ended {
+      there.starts_with("{news}The melons are cut open!")
+    } else {
+      here == there
+    }
+
+    told.add(news)
+  }
+
+  told
+}
+
+test "until the melons are cut open, nothing that a player is told depends on others' secrets" {
+  told = Person.all.map(viewer => told_at_twin_stalls(viewer, u64(Int(viewer)), 800)).join("")
+
+  // The events have to reach each kind of news, or this would show little.
+  kinds = [
+    "Order of play",
+    " arrives.",
+    " leaves.",
+    "You're watching",
+    "misses a turn",
+    "is out of this round",
+    " thumps ",
+    " overhears ",
+    " buys ",
+    "so it's riper",
+    "so it's free",
+    " > ",
+    " ? ",
+    "Rankings that fit",
+    "A round is under way",
+  ]
+  expect kinds.filter(kind => not told.contains(kind)) == []
+  expect Refusal.all.filter(refusal => not told.contains(refusal.advice)) == []
 }
