@@ -41,6 +41,7 @@ pub fn compare(ranking: Ranking, first: Melon, second: Melon) -> Comparison {
   claim (result.riper, result.greener) == (first, second)
     or (result.riper, result.greener) == (second, first)
   claim fits(ranking, [result])
+  claim not fits(ranking, [Comparison { riper: result.greener, greener: result.riper }])
 
   if rank_of(ranking, first) > rank_of(ranking, second) {
     Comparison { riper: first, greener: second }

@@ -2,7 +2,7 @@
 //
 // There are 479,001,600 rankings, but only 4,096 sets of melons. A ranking is built greenest first,
 // and which melon may come next depends only on the set so far. So we count by sets.
-import ./melons { Comparison, Melon, Rank, fits, melon_count }
+import ./melons { Comparison, Melon, Rank, Ranking, fits, melon_count }
 
 part odds_proof
 
@@ -112,6 +112,16 @@ pub spec fn implies(heard: [Comparison], comparison: Comparison) -> Bool {
   every order in all_rankings() {
     if fits(order, heard) { fits(order, [comparison]) }
   }
+}
+
+pub proof fn what_follows_is_true(ranking: Ranking, heard: [Comparison]) {
+  require fits(ranking, heard)
+  claim every comparison: Comparison {
+    if implies(heard, comparison) { fits(ranking, [comparison]) }
+  }
+
+  each_ranking_is_listed_once(ranking)
+  prove all_rankings().has(ranking)
 }
 
 // A comparison follows from what was heard if no ranking fits both that and its opposite.

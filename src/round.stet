@@ -99,7 +99,11 @@ pub fn Round.new(ranking: Ranking, wishes: [(Text, Rank)]) -> Round {
 pub fn deal(names: [Text]) -> Round {
   require 1 <= names.size <= middle_ranks.size
 
-  // Each comes from a shuffle of its own, so that one tells nothing about another.
+  claim result.turn == 0 and result.thumps.is_empty() and every shopper in result.shoppers {
+    shopper.is_shopping() and shopper.coins == starting_coins and shopper.heard.is_empty()
+  }
+
+  // The ranking, the wishes and the order each have a shuffle of their own, so they're unrelated.
   claim shuffled.calls.size == 3
   claim any shuffled<Melon>(items) returned order {
     items == all_melons and result.ranking == order
@@ -193,6 +197,16 @@ pub fn Round.overhear(edit self, seat: Seat, number: Int) -> Hearing fails Refus
   if not @shoppers[seat].is_shopping() { fail Refusal.not_shopping }
   if not 1 <= number <= @thumps.size { fail Refusal.no_such_thump }
   @listen(seat, @thumps[number - 1], overhearing_price)
+}
+
+// Whatever a shopper could work out is true, so a free answer gives nothing away.
+pub proof fn deductions_are_true(round: Round, seat: Seat) {
+  require seat < round.shoppers.size
+  claim every comparison: Comparison {
+    if odds.implies(round.shoppers[seat].heard, comparison) { fits(round.ranking, [comparison]) }
+  }
+
+  odds.what_follows_is_true(round.ranking, round.shoppers[seat].heard)
 }
 
 spec fn can_afford(shopper: Shopper, comparison: Comparison, price: Int) -> Bool {

@@ -27,6 +27,13 @@ pub type Shopper {
 
 pub fn Shopper.new(name: Str, wants: Rank) -> Shopper { Shopper { name, wants } }
 
+// What everyone can see of a shopper.
+pub data Standing { name: Text, coins: Int, status: Status }
+
+pub fn Shopper.standing(self) -> Standing {
+  Standing { name: @name, coins: @coins, status: @status }
+}
+
 pub fn Shopper.is_shopping(self) -> Bool { @status is :shopping }
 
 pub fn Shopper.has_bought(self, melon: Melon) -> Bool {

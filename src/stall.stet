@@ -1,14 +1,17 @@
 // One stall: who is there, the round that they play, and what each of them is told.
 import ./command { Action, Move, Name }
-import ./melons { letter }
-import ./round { Refusal, Round, Seat, deal, middle_ranks }
+import ./melons { Melon, all_melons, letter }
+import ./round { Refusal, Round, Seat, deal, deductions_are_true, middle_ranks }
 import ./shopper { Shopper }
 import ./view
+
+part stall_secrecy
 
 const max_visitors = middle_ranks.size
 const turn_seconds = 90
 const max_missed_turns = 3
 const max_outbox_size = 64 << 10  // A client that falls further behind than this is disconnected.
+const cut_off_notice = "You fell too far behind. Goodbye.\n"
 
 // What a visitor has yet to be sent. If `is_last` is set, their connection ends after that.
 pub data Outbox { text: Text = "", is_last: Bool = false }
@@ -65,8 +68,8 @@ pub fn Stall.join(edit self, name: Name) fails TurnedAway {
 }
 
 pub fn Stall.leave(edit self, name: Str) {
-  seat = @visitor(name).seat
-  @visitors.retain(visitor => visitor.name != name)
+  at = @visitors.find_where(visitor => visitor.name == name) else panic("nobody leaves twice")
+  seat = @visitors.remove(at).seat
   @announce("{name} leaves.")
   if seat is some(vacated) { @send_home(vacated) }
   if not @has_company() { @turn_deadline = none }
@@ -108,24 +111,26 @@ fn Stall.look(self, name: Str) -> Text {
 }
 
 fn Stall.start_round(edit self) {
+  claim @round is not none
+
   round = deal(@names())
-  order = round.shoppers.map(shopper => shopper.name).join(", ")
-  @announce("A dozen fresh melons, A to L, are laid out. Order of play: {order}.")
-  for edit visitor in @visitors { visitor.take_seat(round.shoppers) }
+  @announce(view.opening(round.shoppers.map(shopper => shopper.name)))
+  seat_everyone(edit @visitors, round.shoppers)
   @round = round
   if @has_company() { @announce_time_limit() }
   @begin_turn()
 }
 
-fn Visitor.take_seat(edit self, shoppers: [Shopper]) {
-  claim @name == old @name
-  claim @seat is some(seat) and seat < shoppers.size and shoppers[seat].name == @name
+fn seat_everyone(edit visitors: [Visitor], shoppers: [Shopper]) {
+  claim every at, was in old visitors { is_seated(was, visitors[at], shoppers) }
 
-  seat = shoppers.find_where(shopper => shopper.name == @name) else panic("everyone is dealt in")
-  @seat = seat
-  @missed_turns = 0
-  @outbox.add(view.wish(shoppers[seat]))
-  @outbox.add("You have {view.coins(shoppers[seat].coins)}. Try `thump A B`, or `help`.")
+  for edit visitor in visitors {
+    seat = shoppers.find_where(shopper => shopper.name == visitor.name)
+      else panic("everyone is dealt in")
+    visitor.seat = seat
+    visitor.missed_turns = 0
+    visitor.outbox.add(view.briefing(shoppers[seat]))
+  }
 }
 
 fn Stall.play(edit self, name: Str, move: Move) fails Refusal {
@@ -160,6 +165,14 @@ fn Stall.play(edit self, name: Str, move: Move) fails Refusal {
 }
 
 fn Stall.send_home(edit self, seat: Seat) {
+  claim @visitors.size == old @visitors.size
+  claim old @round is some(was)
+    and if was.turn != seat {
+      @visitors == old @visitors and @turn_deadline == old @turn_deadline
+    } else {
+      has_begun_turn(old self, self)
+    }
+
   had_turn = @current_round().turn == seat
   @current_round().send_home(seat)
   if had_turn { @begin_turn() }
@@ -167,12 +180,14 @@ fn Stall.send_home(edit self, seat: Seat) {
 
 // Ends the round instead, if nobody is left to take a turn.
 fn Stall.begin_turn(edit self) {
-  claim @round is none or @round == old @round
+  claim if (old self).current_round().turn is none { @round is none } else { @round == old @round }
+  claim has_begun_turn(old self, self)
 
   round = @current_round()
   mover = round.turn else return @end_round()
   @restart_clock()
-  for edit visitor in @visitors { visitor.outbox.add(view.turn(round, mover, visitor.seat)) }
+  name = round.shoppers[mover].name
+  for edit visitor in @visitors { visitor.outbox.add(view.turn(name, visitor.seat == mover)) }
 }
 
 // Somebody who's alone at a stall keeps nobody waiting, so they can take as long as they like.
@@ -227,14 +242,25 @@ fn Stall.visitor(self, name: Str) -> edit Visitor {
     else panic("a visitor stays till they leave")
 }
 
-fn Stall.tell(edit self, name: Str, text: Str) { @visitor(name).outbox.add(text) }
+fn Stall.tell(edit self, name: Str, text: Str) {
+  claim @visitors.size == old @visitors.size and every at, was in old @visitors {
+    if was.name == name { is_told(was, @visitors[at], text) } else { @visitors[at] == was }
+  }
+
+  @visitor(name).outbox.add(text)
+}
 
 fn Stall.announce(edit self, text: Str) {
+  claim @visitors.size == old @visitors.size
+    and every at, was in old @visitors { is_told(was, @visitors[at], text) }
+
   for edit visitor in @visitors { visitor.outbox.add(text) }
 }
 
 fn Outbox.add(edit self, text: Str) {
+  claim adds_line(old self, self, text)
+
   if @is_last { return }
   @is_last = @text.size + text.size > max_outbox_size
-  @text.add(if @is_last { "You fell too far behind. Goodbye.\n" } else { "{text}\n" })
+  @text.add(if @is_last { cut_off_notice } else { "{text}\n" })
 }

@@ -1,5 +1,5 @@
 import random
-import ./melons { Melon, Rank, Ranking, all_melons }
+import ./melons { Rank, Ranking }
 
 // A round in which ann goes first and wants rank 6, bob goes second, and cy watches.
 fn stall_with(ranking: Ranking = all_melons, bob_wants: Rank = 7) -> Stall {

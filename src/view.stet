@@ -1,14 +1,22 @@
 // Puts a round into words. A seat of none stands for somebody who's only watching.
 import ./melons { Melon, Rank, Ranking, all_melons, letter }
 import ./odds { Odds }
-import ./round { Hearing, Round, Seat }
-import ./shopper { Purchase, Shopper }
+import ./round { Hearing, Round, Seat, Thump }
+import ./shopper { Purchase, Shopper, Standing }
 import ./verdict
 
-pub fn coins(count: Int) -> Text { count.with_noun("coin", "coins") }
+fn coins(count: Int) -> Text { count.with_noun("coin", "coins") }
 
-pub fn wish(shopper: Shopper) -> Text {
+fn wish(shopper: Shopper) -> Text {
   "You want rank {shopper.wants} (1 is the greenest, and 12 the most overripe)."
+}
+
+pub fn opening(order: [Text]) -> Text {
+  "A dozen fresh melons, A to L, are laid out. Order of play: {order.join(", ")}."
+}
+
+pub fn briefing(shopper: Shopper) -> Text {
+  "{wish(shopper)}\nYou have {coins(shopper.coins)}. Try `thump A B`, or `help`."
 }
 
 pub fn hearing(shopper: Shopper, heard: Hearing) -> Text {
@@ -20,44 +28,45 @@ pub fn hearing(shopper: Shopper, heard: Hearing) -> Text {
   "{fact}, so it's riper. You have {coins(shopper.coins)} left."
 }
 
-pub fn turn(round: Round, mover: Seat, viewer: Seat?) -> Text {
-  if viewer == mover { return "Your turn: thump two melons, or buy one." }
-  "It's {round.shoppers[mover].name}'s turn."
+pub fn turn(mover_name: Str, is_own: Bool) -> Text {
+  if is_own { "Your turn: thump two melons, or buy one." } else { "It's {mover_name}'s turn." }
 }
 
 pub fn look(round: Round, viewer: Seat?) -> Text {
-  var lines: List<Text> = ["On the stall: {round.unsold().map(letter).join(" ")}"]
-  for shopper in round.shoppers { lines.push("  {shopper.name} {status(shopper)}") }
-  if not round.thumps.is_empty() { lines.push("Thumps (A > B means that A is riper):") }
-  for index in 0..round.thumps.size { lines.push(thump_line(round, index, viewer)) }
-  if viewer is some(seat) { lines.push(wish(round.shoppers[seat])) }
-  if round.turn is some(mover) { lines.push(turn(round, mover, viewer)) }
+  own = if viewer is some(seat) { round.shoppers[seat] } else { none }
+  standings = round.shoppers.map(shopper => shopper.standing())
+  scene = overview(round.unsold(), standings, round.thumps, own)
+  mover = round.turn else return scene
+  "{scene}\n{turn(standings[mover].name, viewer == mover)}"
+}
+
+// This is only given what the viewer may know.
+fn overview(unsold: [Melon], standings: [Standing], thumps: [Thump], own: Shopper?) -> Text {
+  var lines: List<Text> = ["On the stall: {unsold.map(letter).join(" ")}"]
+  for standing in standings { lines.push("  {standing.name} {status(standing)}") }
+  if not thumps.is_empty() { lines.push("Thumps (A > B means that A is riper):") }
+  for index, thump in thumps {
+    lines.push("{"#{index + 1}".pad_start(5)}  {pair(thump, own)}  {standings[thump.seat].name}")
+  }
+
+  if own is some(shopper) { lines.push(wish(shopper)) }
   lines.join("\n")
 }
 
-fn status(shopper: Shopper) -> Text {
-  match shopper.status {
-    :shopping => "has {coins(shopper.coins)}"
+fn status(standing: Standing) -> Text {
+  match standing.status {
+    :shopping => "has {coins(standing.coins)}"
     :bought(purchase) => "bought {letter(purchase.melon)}"
     :went_home => "went home with nothing"
   }
 }
 
-fn thump_line(round: Round, index: Int, viewer: Seat?) -> Text {
-  thump = round.thumps[index]
-  known = if viewer is some(seat) {
-    round.shoppers[seat].deduce(thump.first, thump.second)
-  } else {
-    none
+fn pair(thump: Thump, own: Shopper?) -> Text {
+  if own is some(shopper) and shopper.deduce(thump.first, thump.second) is some(known) {
+    return "{letter(known.riper)} > {letter(known.greener)}"
   }
 
-  pair = if known is some(comparison) {
-    "{letter(comparison.riper)} > {letter(comparison.greener)}"
-  } else {
-    "{letter(thump.first)} ? {letter(thump.second)}"
-  }
-
-  "{"#{index + 1}".pad_start(5)}  {pair}  {round.shoppers[thump.seat].name}"
+  "{letter(thump.first)} ? {letter(thump.second)}"
 }
 
 // Lists the melons that are still on the stall first, and the best of them at the top.

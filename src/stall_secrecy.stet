@@ -1,0 +1,326 @@
+// Proves that what a visitor is told doesn't depend on the ranking, or on anyone else's wish or
+// answers. Nothing calls this code.
+//
+// Each function does the same thing at two stalls, which may differ in all of those secrets, and
+// claims that the viewer is told the same at both. There's one for each way that a stall can
+// change.
+part of stall
+
+// The rounds agree on all that's public.
+spec fn look_alike(a: Round, b: Round) -> Bool {
+  a.thumps == b.thumps
+    and a.turn == b.turn
+    and a.shoppers.size == b.shoppers.size
+    and every seat in 0..a.shoppers.size {
+      a.shoppers[seat].name == b.shoppers[seat].name
+        and a.shoppers[seat].coins == b.shoppers[seat].coins
+        and a.shoppers[seat].status == b.shoppers[seat].status
+    }
+}
+
+// The stalls' rounds also agree on the viewer's own wish and answers.
+spec fn know_alike(a: Stall, b: Stall, viewer: Str) -> Bool {
+  one = a.round else return b.round is none
+  other = b.round else return false
+  look_alike(one, other) and every visitor in a.visitors {
+    if visitor.name == viewer and visitor.seat is some(seat) {
+      one.shoppers.get(seat) == other.shoppers.get(seat)
+    }
+  }
+}
+
+// The same people are at both stalls, and the viewer has been told the same.
+spec fn told_alike(a: Stall, b: Stall, viewer: Str) -> Bool {
+  a.name == b.name
+    and (a.turn_deadline is none) == (b.turn_deadline is none)
+    and a.visitors.size == b.visitors.size
+    and every at in 0..a.visitors.size {
+      a.visitors[at].name == b.visitors[at].name
+        and a.visitors[at].seat == b.visitors[at].seat
+        and a.visitors[at].missed_turns == b.visitors[at].missed_turns
+        and (a.visitors[at].name != viewer or a.visitors[at].outbox == b.visitors[at].outbox)
+    }
+}
+
+// The viewer may only be told something different if the round has just ended, or if what they're
+// allowed to know has come out differently, as when they've overheard two different answers.
+spec fn has_kept_secrets(before: Stall, a: Stall, b: Stall, viewer: Str) -> Bool {
+  (before.round is not none and a.round is none)
+    or not know_alike(a, b, viewer)
+    or told_alike(a, b, viewer)
+}
+
+pub fn join_at_both(edit a: Stall, edit b: Stall, viewer: Str, name: Name) {
+  proved require know_alike(a, b, viewer) and told_alike(a, b, viewer)
+  claim told_alike(a, b, viewer)
+
+  prove a.names() == b.names()
+  a.join(name) catch _ {}
+  b.join(name) catch _ {}
+  proof if a.round is some(one) and b.round is some(other) { same_look(one, other, none) }
+  prove a.visitors.size == b.visitors.size by { unfold Stall.join }
+  prove (a.turn_deadline is none) == (b.turn_deadline is none) by { unfold Stall.join }
+  prove a.names() == b.names() by { unfold Stall.join }
+  prove told_alike(a, b, viewer) by { unfold Stall.join }
+}
+
+pub fn leave_both(edit a: Stall, edit b: Stall, viewer: Str, name: Str) {
+  proved require know_alike(a, b, viewer) and told_alike(a, b, viewer)
+  claim has_kept_secrets(old a, a, b, viewer)
+
+  proof same_place(a, b, viewer, name)
+  a.leave(name)
+  b.leave(name)
+  prove has_kept_secrets(old a, a, b, viewer) by { unfold Stall.leave }
+}
+
+pub fn run_clock_at_both(edit a: Stall, edit b: Stall, viewer: Str, now: MonotonicTime) {
+  proved require know_alike(a, b, viewer) and told_alike(a, b, viewer)
+  proved require a.is_overdue(now) == b.is_overdue(now)
+  claim has_kept_secrets(old a, a, b, viewer)
+
+  proof if a.round is some(round) and round.turn is some(seat) {
+    same_place(a, b, viewer, round.shoppers[seat].name)
+  }
+
+  a.end_overdue_turn(now)
+  b.end_overdue_turn(now)
+  prove has_kept_secrets(old a, a, b, viewer) by { unfold Stall.end_overdue_turn }
+}
+
+// This has a case for each action, so that a new one can't be left out.
+pub fn act_at_both(edit a: Stall, edit b: Stall, viewer: Str, name: Str, action: Action) {
+  proved require know_alike(a, b, viewer) and told_alike(a, b, viewer)
+  claim has_kept_secrets(old a, a, b, viewer)
+
+  match action {
+    :start => start_at_both(edit a, edit b, viewer, name)
+    :look => look_at_both(edit a, edit b, viewer, name)
+    :play(:odds) => count_odds_at_both(edit a, edit b, viewer, name)
+    :play(:thump(first, second)) => thump_at_both(edit a, edit b, viewer, name, first, second)
+    :play(:overhear(number)) => overhear_at_both(edit a, edit b, viewer, name, number)
+    :play(:buy(melon)) => buy_at_both(edit a, edit b, viewer, name, melon)
+  }
+}
+
+fn start_at_both(edit a: Stall, edit b: Stall, viewer: Str, name: Str) {
+  proved require know_alike(a, b, viewer) and told_alike(a, b, viewer)
+  claim has_kept_secrets(old a, a, b, viewer)
+
+  a.act(name, :start)
+  b.act(name, :start)
+  proof if know_alike(a, b, viewer) and a.round is some(one) and b.round is some(other) {
+    prove one.shoppers.map(shopper => shopper.name) == other.shoppers.map(shopper => shopper.name)
+    prove every at in 0..a.visitors.size { a.visitors[at].seat == b.visitors[at].seat } by {
+      unfold Stall.act
+      unfold Stall.start_round
+    }
+
+    prove told_alike(a, b, viewer) by {
+      unfold Stall.act
+      unfold Stall.start_round
+    }
+  }
+}
+
+fn look_at_both(edit a: Stall, edit b: Stall, viewer: Str, name: Str) {
+  proved require know_alike(a, b, viewer) and told_alike(a, b, viewer)
+  claim told_alike(a, b, viewer)
+
+  proof same_place(a, b, viewer, name)
+  prove a.names() == b.names()
+  proof if name == viewer
+      and a.round is some(one)
+      and b.round is some(other)
+      and a.visitors.first_where(visitor => visitor.name == name) is some(visitor) {
+    same_look(one, other, visitor.seat)
+  }
+
+  a.act(name, :look)
+  b.act(name, :look)
+  prove told_alike(a, b, viewer) by { unfold Stall.act }
+}
+
+fn count_odds_at_both(edit a: Stall, edit b: Stall, viewer: Str, name: Str) {
+  proved require know_alike(a, b, viewer) and told_alike(a, b, viewer)
+  claim told_alike(a, b, viewer)
+
+  proof same_place(a, b, viewer, name)
+  proof if a.round is some(one) and b.round is some(other) { same_unsold(one, other) }
+  a.act(name, :play(:odds))
+  b.act(name, :play(:odds))
+  prove told_alike(a, b, viewer) by {
+    unfold Stall.act
+    unfold Stall.play
+  }
+}
+
+fn thump_at_both(
+  edit a: Stall,
+  edit b: Stall,
+  viewer: Str,
+  name: Str,
+  first: Melon,
+  second: Melon,
+) {
+  proved require know_alike(a, b, viewer) and told_alike(a, b, viewer)
+  claim has_kept_secrets(old a, a, b, viewer)
+
+  proof same_place(a, b, viewer, name)
+  proof if a.round is some(one)
+      and b.round is some(other)
+      and a.visitors.first_where(visitor => visitor.name == name)?.seat is some(seat) {
+    deductions_are_true(one, seat)
+    deductions_are_true(other, seat)
+    prove one.is_sold(first) == other.is_sold(first)
+      and one.is_sold(second) == other.is_sold(second)
+    prove name != viewer or one.shoppers[seat] == other.shoppers[seat]
+  }
+
+  a.act(name, :play(:thump(first, second)))
+  b.act(name, :play(:thump(first, second)))
+  proof if a.round is not none and know_alike(a, b, viewer) {
+    spec is_paid = a.round != old a.round
+    prove is_paid == (b.round != old b.round) by {
+      unfold Stall.act
+      unfold Stall.play
+    }
+
+    prove if is_paid { told_alike(a, b, viewer) } by {
+      unfold Stall.act
+      unfold Stall.play
+    }
+
+    prove if not is_paid and name != viewer { told_alike(a, b, viewer) } by {
+      unfold Stall.act
+      unfold Stall.play
+    }
+
+    prove if not is_paid and name == viewer { told_alike(a, b, viewer) } by {
+      unfold Stall.act
+      unfold Stall.play
+    }
+  }
+}
+
+fn overhear_at_both(edit a: Stall, edit b: Stall, viewer: Str, name: Str, number: Int) {
+  proved require know_alike(a, b, viewer) and told_alike(a, b, viewer)
+  claim has_kept_secrets(old a, a, b, viewer)
+
+  proof same_place(a, b, viewer, name)
+  proof if a.round is some(one)
+      and b.round is some(other)
+      and a.visitors.first_where(visitor => visitor.name == name)?.seat is some(seat) {
+    deductions_are_true(one, seat)
+    deductions_are_true(other, seat)
+    prove name != viewer or one.shoppers[seat] == other.shoppers[seat]
+  }
+
+  a.act(name, :play(:overhear(number)))
+  b.act(name, :play(:overhear(number)))
+  proof if a.round is not none and know_alike(a, b, viewer) {
+    spec is_paid = a.round != old a.round
+    prove is_paid == (b.round != old b.round) by {
+      unfold Stall.act
+      unfold Stall.play
+    }
+
+    prove if is_paid { told_alike(a, b, viewer) } by {
+      unfold Stall.act
+      unfold Stall.play
+    }
+
+    prove if not is_paid and name != viewer { told_alike(a, b, viewer) } by {
+      unfold Stall.act
+      unfold Stall.play
+    }
+
+    prove if not is_paid and name == viewer { told_alike(a, b, viewer) } by {
+      unfold Stall.act
+      unfold Stall.play
+    }
+  }
+}
+
+fn buy_at_both(edit a: Stall, edit b: Stall, viewer: Str, name: Str, melon: Melon) {
+  proved require know_alike(a, b, viewer) and told_alike(a, b, viewer)
+  claim has_kept_secrets(old a, a, b, viewer)
+
+  proof same_place(a, b, viewer, name)
+  a.act(name, :play(:buy(melon)))
+  b.act(name, :play(:buy(melon)))
+  prove has_kept_secrets(old a, a, b, viewer) by {
+    unfold Stall.act
+    unfold Stall.play
+  }
+}
+
+proof fn same_place(a: Stall, b: Stall, viewer: Str, name: Str) {
+  require told_alike(a, b, viewer)
+  claim a.visitors.find_where(visitor => visitor.name == name)
+    == b.visitors.find_where(visitor => visitor.name == name)
+}
+
+proof fn same_unsold(a: Round, b: Round) {
+  require look_alike(a, b)
+  claim a.unsold() == b.unsold()
+
+  filter_same(all_melons, melon => not a.is_sold(melon), melon => not b.is_sold(melon))
+}
+
+proof fn same_look(a: Round, b: Round, viewer: Seat?) {
+  require look_alike(a, b)
+  require if viewer is some(seat) {
+    seat < a.shoppers.size and a.shoppers[seat] == b.shoppers[seat]
+  }
+
+  claim view.look(a, viewer) == view.look(b, viewer)
+
+  same_unsold(a, b)
+  prove a.shoppers.map(shopper => shopper.standing())
+    == b.shoppers.map(shopper => shopper.standing())
+}
+
+// What the stall's helpers do to its visitors, for the proofs above.
+
+spec fn adds_line(was: Outbox, now: Outbox, text: [u8]) -> Bool {
+  opaque
+  if was.is_last { return now == was }
+  now.is_last == (was.text.size + text.size > max_outbox_size)
+    and now.text == was.text + if now.is_last { cut_off_notice.bytes } else { text + "\n" }
+}
+
+proof fn same_line(a: Outbox, b: Outbox, a_now: Outbox, b_now: Outbox, a_text: [u8], b_text: [u8]) {
+  about adds_line(a, a_now, a_text), adds_line(b, b_now, b_text)
+  claim if adds_line(a, a_now, a_text)
+      and adds_line(b, b_now, b_text)
+      and a == b
+      and a_text == b_text {
+    a_now == b_now
+  }
+}
+
+spec fn is_told(was: Visitor, now: Visitor, text: [u8]) -> Bool {
+  now.name == was.name
+    and now.seat == was.seat
+    and now.missed_turns == was.missed_turns
+    and adds_line(was.outbox, now.outbox, text)
+}
+
+spec fn is_seated(was: Visitor, now: Visitor, shoppers: [Shopper]) -> Bool {
+  seat = now.seat else return false
+  shoppers.find_where(shopper => shopper.name == was.name) == seat
+    and now.name == was.name
+    and now.missed_turns == 0
+    and adds_line(was.outbox, now.outbox, view.briefing(shoppers[seat]))
+}
+
+spec fn has_begun_turn(before: Stall, after: Stall) -> Bool {
+  round = after.round else return after.turn_deadline is none
+  mover = round.turn else return false
+  (after.turn_deadline is not none) == (after.visitors.size > 1)
+    and after.visitors.size == before.visitors.size
+    and every at, was in before.visitors {
+      is_told(was, after.visitors[at], view.turn(round.shoppers[mover].name, was.seat == mover))
+    }
+}
