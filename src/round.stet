@@ -125,6 +125,7 @@ pub fn deal(names: [Text]) -> Round {
 
 pub fn Round.revealed_ranking(self) -> Ranking? {
   claim (result is none) == @shoppers.any(shopper => shopper.is_shopping())
+  claim result is none or result == @ranking
 
   if @turn is none { @ranking } else { none }
 }

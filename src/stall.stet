@@ -84,6 +84,19 @@ pub fn Stall.act(edit self, name: Str, action: Action) {
 
   claim leaves_others_alone(old self, self, name)
 
+  // `look` and `odds` are answered from the asker's own seat.
+  claim if action is :play(:odds) and own_seat is some(seat) and old @round is some(round) {
+    is_told(
+      (old self).visitor(name),
+      @visitor(name),
+      view.odds_table(round.shoppers[seat], round.unsold()),
+    )
+  }
+
+  claim if action is :look {
+    is_told((old self).visitor(name), @visitor(name), (old self).look(name))
+  }
+
   match action {
     :start if @round is none => @start_round()
     :start => @tell(name, "! A round is under way.")
@@ -103,6 +116,8 @@ spec fn leaves_others_alone(before: Stall, after: Stall, name: Str) -> Bool {
 }
 
 fn Stall.look(self, name: Str) -> Text {
+  claim if @round is some(round) { result.ends_with(view.look(round, @visitor(name).seat)) }
+
   header = "You're at the {@name} stall. Here now: {@names().join(", ")}."
   round = @round else return "{header}\nType `start` when everyone's here. You can play alone."
   seat = @visitor(name).seat
@@ -219,6 +234,10 @@ pub fn Stall.end_overdue_turn(edit self, now: MonotonicTime) {
 }
 
 fn Stall.end_round(edit self) {
+  claim before view.results(ranking, shoppers) {
+    old @round is some(round) and shoppers == round.shoppers and round.revealed_ranking() == ranking
+  }
+
   ranking = @current_round().revealed_ranking() else panic("somebody is still shopping")
   @announce(view.results(ranking, @current_round().shoppers))
   @announce("Type `start` for another round.")

@@ -33,6 +33,10 @@ pub fn turn(mover_name: Str, is_own: Bool) -> Text {
 }
 
 pub fn look(round: Round, viewer: Seat?) -> Text {
+  claim before Shopper.deduce(shopper, _, _) {
+    viewer is some(seat) and round.shoppers.get(seat) == shopper
+  }
+
   own = if viewer is some(seat) { round.shoppers[seat] } else { none }
   standings = round.shoppers.map(shopper => shopper.standing())
   scene = overview(round.unsold(), standings, round.thumps, own)
@@ -71,26 +75,36 @@ fn pair(thump: Thump, own: Shopper?) -> Text {
 
 // Lists the melons that are still on the stall first, and the best of them at the top.
 pub fn odds_table(shopper: Shopper, unsold: [Melon]) -> Text {
+  claim before odds_heading(counts, wants) {
+    counts == odds.count(shopper.heard) and wants == shopper.wants
+  }
+
+  claim before melon_odds(counts, wants, _) {
+    counts == odds.count(shopper.heard) and wants == shopper.wants
+  }
+
   counts = odds.count(shopper.heard)
   wants = shopper.wants
-  var lines: List<Text> = [
-    "Rankings that fit what you've heard: {counts.total.with_commas()}",
-    odds_row("melon", "has rank {wants} in", "chance", "worth"),
-  ]
+  var lines: List<Text> = [odds_heading(counts, wants)]
   for melon in all_melons.sorted_by(
     each => (not unsold.has(each), -verdict.total_prize(counts, wants, each))
   ) {
-    hits = counts.with_rank(melon, wants)
-    row = odds_row(
-      letter(melon),
-      hits.with_commas(),
-      percent(hits, counts.total),
-      worth(counts, wants, melon),
-    )
+    row = melon_odds(counts, wants, melon)
     lines.push(if unsold.has(melon) { row } else { "{row}  sold" })
   }
 
   lines.join("\n")
+}
+
+fn odds_heading(counts: Odds, wants: Rank) -> Text {
+  columns = odds_row("melon", "has rank {wants} in", "chance", "worth")
+  "Rankings that fit what you've heard: {counts.total.with_commas()}\n{columns}"
+}
+
+fn melon_odds(counts: Odds, wants: Rank, melon: Melon) -> Text {
+  hits = counts.with_rank(melon, wants)
+  chance = percent(hits, counts.total)
+  odds_row(letter(melon), hits.with_commas(), chance, worth(counts, wants, melon))
 }
 
 fn odds_row(melon: Str, hits: Str, chance: Str, average: Str) -> Text {
@@ -112,6 +126,12 @@ fn worth(counts: Odds, wants: Rank, melon: Melon) -> Text {
 }
 
 pub fn results(ranking: Ranking, shoppers: [Shopper]) -> Text {
+  // This gives every secret away.
+  proved require every shopper in shoppers { not shopper.is_shopping() }
+  claim before review(real, shopper, purchase) {
+    real == ranking and shoppers.has(shopper) and shopper.status == :bought(purchase)
+  }
+
   var lines: List<Text> = [
     "The melons are cut open!",
     "   rank {all_melons.map(index => "{index + 1}".pad_start(3)).join("")}",
@@ -140,6 +160,11 @@ fn outcome(winners: [Text]) -> Text {
 }
 
 fn review(ranking: Ranking, shopper: Shopper, purchase: Purchase) -> Text {
+  spec real_rank = melons.rank_of(ranking, purchase.melon)
+  claim result.starts_with(
+    "{shopper.name} wanted rank {shopper.wants}, and bought {letter(purchase.melon)}, which is rank {real_rank}: {verdict.verdict(odds.count(shopper.heard), shopper.wants, purchase, real_rank).words}\n"
+  )
+
   // A buyer hears no more, so these are the odds that they had as they bought.
   counts = odds.count(shopper.heard)
   (wants, melon) = (shopper.wants, purchase.melon)
