@@ -103,6 +103,8 @@ pub fn deal(names: [Text]) -> Round {
     shopper.is_shopping() and shopper.coins == starting_coins and shopper.heard.is_empty()
   }
 
+  claim is_permutation(result.shoppers.map(shopper => shopper.name), names)
+
   // The ranking, the wishes and the order each have a shuffle of their own, so they're unrelated.
   claim shuffled.calls.size == 3
   claim any shuffled<Melon>(items) returned order {
@@ -231,7 +233,7 @@ spec fn changes_only(before: Round, after: Round, seat: Seat) -> Bool {
 }
 
 // Whether the turn is with the first shopper after this seat, going round, who's still shopping.
-spec fn has_passed_turn(round: Round, seat: Seat) -> Bool {
+pub spec fn has_passed_turn(round: Round, seat: Seat) -> Bool {
   every other, shopper in round.shoppers {
     if shopper.is_shopping() {
       round.turn is some(next) and seats_along(round, seat, next) <= seats_along(round, seat, other)

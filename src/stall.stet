@@ -1,11 +1,11 @@
 // One stall: who is there, the round that they play, and what each of them is told.
 import ./command { Action, Move, Name }
 import ./melons { Melon, all_melons, letter }
-import ./round { Refusal, Round, Seat, deal, deductions_are_true, middle_ranks }
+import ./round { Refusal, Round, Seat, deal, deductions_are_true, has_passed_turn, middle_ranks }
 import ./shopper { Shopper }
 import ./view
 
-part stall_secrecy
+part stall_proof, stall_secrecy
 
 const max_visitors = middle_ranks.size
 const turn_seconds = 90
@@ -38,12 +38,39 @@ pub type Stall {
     }
   }
 
+  // The helpers break this for a moment, so it's claimed between calls from outside.
+  claim every pub method {
+    if keeps_moving(old self) { keeps_moving(self) }
+  }
+
+// Whoever keeps another person waiting is on the clock, and has only so many turns left to miss.
+spec fn keeps_moving(stall: Stall) -> Bool {
+  round = stall.round else return stall.turn_deadline is none
+  round.turn is not none
+    and (stall.turn_deadline is not none) == (stall.visitors.size > 1)
+    and is_attended(round, stall.visitors)
+}
+
+spec fn is_attended(round: Round, visitors: [Visitor]) -> Bool {
+  every seat, shopper in round.shoppers {
+    if shopper.is_shopping() {
+      any visitor in visitors {
+        visitor.seat == seat and visitor.missed_turns < max_missed_turns
+      }
+    }
+  }
+}
+
 pub table TurnedAway | advice: Str {
   name_taken         | "Somebody at that stall has that name. Try another."
   stall_full         | "That stall is full. Open another with `join NAME STALL`."
 }
 
-pub fn Stall.new(name: Name) -> Stall { Stall { name } }
+pub fn Stall.new(name: Name) -> Stall {
+  claim keeps_moving(result)
+
+  Stall { name }
+}
 
 pub fn Stall.is_deserted(self) -> Bool { @visitors.is_empty() }
 
@@ -54,6 +81,7 @@ pub fn Stall.join(edit self, name: Name) fails TurnedAway {
   // Taking the name of a shopper who has gone doesn't give you their seat.
   claim if succeeds { @visitor(name).seat is none }
   claim @round == old @round
+  claim old @turn_deadline is none or @turn_deadline == old @turn_deadline
 
   if @visitors.any(visitor => visitor.name == name) { fail TurnedAway.name_taken }
   if @visitors.size >= max_visitors { fail TurnedAway.stall_full }
@@ -68,10 +96,30 @@ pub fn Stall.join(edit self, name: Name) fails TurnedAway {
 }
 
 pub fn Stall.leave(edit self, name: Str) {
+  claim @visitors.size == old @visitors.size - 1
+
+  // Only the one who leaves is sent home, and nobody else gets more time by it.
+  claim if old @round is some(was) and @round is some(now) {
+    (@turn_deadline is none or @turn_deadline == old @turn_deadline or has_turn(was, name))
+      and spares_others(was, now, name)
+  }
+
   at = @visitors.find_where(visitor => visitor.name == name) else panic("nobody leaves twice")
   seat = @visitors.remove(at).seat
   @announce("{name} leaves.")
+  spec stayed = @visitors
+  prove if keeps_moving(old self) and @round is some(round) {
+    every other, shopper in round.shoppers {
+      if shopper.is_shopping() and seat != other {
+        any visitor in stayed {
+          visitor.seat == other and visitor.missed_turns < max_missed_turns
+        }
+      }
+    }
+  }
+
   if seat is some(vacated) { @send_home(vacated) }
+  prove if keeps_moving(old self) and @round is some(round) { is_attended(round, @visitors) }
   if not @has_company() { @turn_deadline = none }
 }
 
@@ -109,10 +157,18 @@ pub fn Stall.act(edit self, name: Str, action: Action) {
 // Nothing that a player types can spend another's coins, buy for them or cut their turn short.
 spec fn leaves_others_alone(before: Stall, after: Stall, name: Str) -> Bool {
   was = before.round else return true
-  had_turn = was.turn is some(mover) and was.shoppers[mover].name == name
-  now = after.round else return had_turn or was.turn is none
-  (had_turn or (now.turn == was.turn and after.turn_deadline == before.turn_deadline))
+  now = after.round else return has_turn(was, name) or was.turn is none
+  spares_others(was, now, name)
+    and (has_turn(was, name) or after.turn_deadline == before.turn_deadline)
+}
+
+spec fn spares_others(was: Round, now: Round, name: Str) -> Bool {
+  (has_turn(was, name) or now.turn == was.turn)
     and every seat, other in was.shoppers { other.name == name or now.shoppers.get(seat) == other }
+}
+
+spec fn has_turn(round: Round, name: Str) -> Bool {
+  round.turn is some(mover) and round.shoppers[mover].name == name
 }
 
 fn Stall.look(self, name: Str) -> Text {
@@ -126,13 +182,16 @@ fn Stall.look(self, name: Str) -> Text {
 }
 
 fn Stall.start_round(edit self) {
-  claim @round is not none
+  claim @round is not none and keeps_moving(self)
 
   round = deal(@names())
   @announce(view.opening(round.shoppers.map(shopper => shopper.name)))
+  proof each_is_dealt_in_once(self, round.shoppers)
   seat_everyone(edit @visitors, round.shoppers)
+  prove is_attended(round, @visitors)
   @round = round
   if @has_company() { @announce_time_limit() }
+  prove @round is some(dealt) and is_attended(dealt, @visitors)
   @begin_turn()
 }
 
@@ -150,6 +209,7 @@ fn seat_everyone(edit visitors: [Visitor], shoppers: [Shopper]) {
 
 fn Stall.play(edit self, name: Str, move: Move) fails Refusal {
   claim leaves_others_alone(old self, self, name)
+  claim if keeps_moving(old self) { keeps_moving(self) }
 
   seat = @visitor(name).seat else fail Refusal.not_shopping
   match move {
@@ -219,6 +279,18 @@ pub fn Stall.is_overdue(self, now: MonotonicTime) -> Bool {
 }
 
 pub fn Stall.end_overdue_turn(edit self, now: MonotonicTime) {
+  spec is_late = old @turn_deadline is some(deadline) and deadline <= now
+  claim is_late or self == old self
+  claim if is_late
+      and old @round is some(was)
+      and was.turn is some(mover)
+      and @round is some(round) {
+    has_passed_turn(round, mover) and every at, visitor in old @visitors {
+      @visitors[at].missed_turns
+        == visitor.missed_turns + Int(visitor.name == was.shoppers[mover].name)
+    }
+  }
+
   if not @is_overdue(now) { return }
   seat = @current_round().turn else panic("the clock stops with the round")
   name = @current_round().shoppers[seat].name

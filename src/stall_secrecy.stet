@@ -280,47 +280,3 @@ proof fn same_look(a: Round, b: Round, viewer: Seat?) {
   prove a.shoppers.map(shopper => shopper.standing())
     == b.shoppers.map(shopper => shopper.standing())
 }
-
-// What the stall's helpers do to its visitors, for the proofs above.
-
-spec fn adds_line(was: Outbox, now: Outbox, text: [u8]) -> Bool {
-  opaque
-  if was.is_last { return now == was }
-  now.is_last == (was.text.size + text.size > max_outbox_size)
-    and now.text == was.text + if now.is_last { cut_off_notice.bytes } else { text + "\n" }
-}
-
-proof fn same_line(a: Outbox, b: Outbox, a_now: Outbox, b_now: Outbox, a_text: [u8], b_text: [u8]) {
-  about adds_line(a, a_now, a_text), adds_line(b, b_now, b_text)
-  claim if adds_line(a, a_now, a_text)
-      and adds_line(b, b_now, b_text)
-      and a == b
-      and a_text == b_text {
-    a_now == b_now
-  }
-}
-
-spec fn is_told(was: Visitor, now: Visitor, text: [u8]) -> Bool {
-  now.name == was.name
-    and now.seat == was.seat
-    and now.missed_turns == was.missed_turns
-    and adds_line(was.outbox, now.outbox, text)
-}
-
-spec fn is_seated(was: Visitor, now: Visitor, shoppers: [Shopper]) -> Bool {
-  seat = now.seat else return false
-  shoppers.find_where(shopper => shopper.name == was.name) == seat
-    and now.name == was.name
-    and now.missed_turns == 0
-    and adds_line(was.outbox, now.outbox, view.briefing(shoppers[seat]))
-}
-
-spec fn has_begun_turn(before: Stall, after: Stall) -> Bool {
-  round = after.round else return after.turn_deadline is none
-  mover = round.turn else return false
-  (after.turn_deadline is not none) == (after.visitors.size > 1)
-    and after.visitors.size == before.visitors.size
-    and every at, was in before.visitors {
-      is_told(was, after.visitors[at], view.turn(round.shoppers[mover].name, was.seat == mover))
-    }
-}

@@ -1,0 +1,62 @@
+// What the stall's helpers do to its visitors, in terms that its proofs can use.
+part of stall
+
+spec fn adds_line(was: Outbox, now: Outbox, text: [u8]) -> Bool {
+  opaque
+  if was.is_last { return now == was }
+  now.is_last == (was.text.size + text.size > max_outbox_size)
+    and now.text == was.text + if now.is_last { cut_off_notice.bytes } else { text + "\n" }
+}
+
+proof fn same_line(a: Outbox, b: Outbox, a_now: Outbox, b_now: Outbox, a_text: [u8], b_text: [u8]) {
+  about adds_line(a, a_now, a_text), adds_line(b, b_now, b_text)
+  claim if adds_line(a, a_now, a_text)
+      and adds_line(b, b_now, b_text)
+      and a == b
+      and a_text == b_text {
+    a_now == b_now
+  }
+}
+
+spec fn is_told(was: Visitor, now: Visitor, text: [u8]) -> Bool {
+  now.name == was.name
+    and now.seat == was.seat
+    and now.missed_turns == was.missed_turns
+    and adds_line(was.outbox, now.outbox, text)
+}
+
+spec fn is_seated(was: Visitor, now: Visitor, shoppers: [Shopper]) -> Bool {
+  seat = now.seat else return false
+  shoppers.find_where(shopper => shopper.name == was.name) == seat
+    and now.name == was.name
+    and now.missed_turns == 0
+    and adds_line(was.outbox, now.outbox, view.briefing(shoppers[seat]))
+}
+
+spec fn has_begun_turn(before: Stall, after: Stall) -> Bool {
+  round = after.round else return after.turn_deadline is none
+  mover = round.turn else return false
+  (after.turn_deadline is not none) == (after.visitors.size > 1)
+    and after.visitors.size == before.visitors.size
+    and every at, was in before.visitors {
+      is_told(was, after.visitors[at], view.turn(round.shoppers[mover].name, was.seat == mover))
+    }
+}
+
+proof fn each_is_dealt_in_once(stall: Stall, shoppers: [Shopper]) {
+  spec dealt = shoppers.map(shopper => shopper.name)
+  spec present = stall.visitors.map(visitor => "{visitor.name}")
+
+  require is_permutation(dealt, present)
+
+  claim every seat, dealt_in in shoppers {
+    shoppers.find_where(shopper => shopper.name == dealt_in.name) == seat
+      and any visitor in stall.visitors { visitor.name == dealt_in.name }
+  }
+
+  prove every j in 0..dealt.size {
+    every i in 0..j { dealt[i] != dealt[j] }
+  }
+
+  prove every seat in 0..dealt.size { present.has(dealt[seat]) }
+}
