@@ -90,6 +90,22 @@ test "everyone sees which pair was thumped, and can pay to overhear" with scenar
   })
 }
 
+test "namesakes who play at once at two stalls each hear and pay for only their own thumps"
+    with scenarios {
+  with_server(() => {
+    plays = [("porch", "thump a b\n"), ("yard", "thump c d\nthump e f\n")]
+    _ = simulate(only: [], () => tasks.map(plays, ((stall, thumps)) => {
+      send(stall, "join ann {stall}\nstart\n{thumps}")
+    }))
+
+    (porch, yard) = (send("porch", "look\n"), send("yard", "look\n"))
+    expect porch.contains("ann has 28 coins") and porch.count("#") == 1
+    expect yard.contains("ann has 26 coins") and yard.count("#") == 2
+    expect porch.contains("#1  A > B") or porch.contains("#1  B > A")
+    expect yard.contains("#1  C > D") or yard.contains("#1  D > C")
+  })
+}
+
 test "two who reach for a melon at once don't both get it" with scenarios {
   with_server(() => {
     (first, second) = start_pair()

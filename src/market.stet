@@ -61,6 +61,8 @@ fn end_overdue_turn(stall_name: Str, now: MonotonicTime) {
 fn changes_at(stall_name: Str) -> tasks.Notify { stall_changed.derive_from_text(stall_name) }
 
 pub fn Place.act(self, action: Action) {
+  claim before Stall.act(_, name, sent) { name == @name and sent == action }
+
   shared_state.change(Market, (state, tx) => {
     state.stalls.at_to_edit(@stall_name).act(@name, action)
     tx.wake_all(changes_at(@stall_name))
@@ -74,5 +76,7 @@ pub fn Place.has_output(self) -> Bool {
 }
 
 pub fn Place.take_outbox(self) -> Outbox {
+  claim before Stall.take_outbox(_, name) { name == @name }
+
   shared_state.change(Market, (state, _) => state.stalls.at_to_edit(@stall_name).take_outbox(@name))
 }

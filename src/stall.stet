@@ -19,6 +19,7 @@ pub data Outbox { text: Text = "", is_last: Bool = false }
 // A visitor who came after the round began has no seat, and only watches.
 type Visitor { name: Name, seat: Seat? = none, missed_turns: Int = 0, outbox: Outbox = Outbox {} }
 
+// A new pub method that tells anybody anything needs a proof in stall_secrecy.stet.
 pub type Stall {
   name: Name,
   visitors: List<Visitor> = [],
@@ -325,6 +326,10 @@ fn Stall.names(self) -> List<Text> { @visitors.map(visitor => "{visitor.name}") 
 pub fn Stall.has_output(self, name: Str) -> Bool { @visitor(name).outbox.text != "" }
 
 pub fn Stall.take_outbox(edit self, name: Str) -> Outbox {
+  claim any visitor in old @visitors { visitor.name == name and visitor.outbox == result }
+  claim every at, was in old @visitors { was.name == name or @visitors.get(at) == was }
+  claim @round == old @round and @turn_deadline == old @turn_deadline
+
   replace(edit @visitor(name).outbox, Outbox {})
 }
 
