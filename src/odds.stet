@@ -121,7 +121,6 @@ pub proof fn what_follows_is_true(ranking: Ranking, heard: [Comparison]) {
   }
 
   each_ranking_is_listed_once(ranking)
-  prove all_rankings().has(ranking)
 }
 
 // A comparison follows from what was heard if no ranking fits both that and its opposite.

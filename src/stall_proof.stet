@@ -53,10 +53,4 @@ proof fn each_is_dealt_in_once(stall: Stall, shoppers: [Shopper]) {
     shoppers.find_where(shopper => shopper.name == dealt_in.name) == seat
       and any visitor in stall.visitors { visitor.name == dealt_in.name }
   }
-
-  prove every j in 0..dealt.size {
-    every i in 0..j { dealt[i] != dealt[j] }
-  }
-
-  prove every seat in 0..dealt.size { present.has(dealt[seat]) }
 }

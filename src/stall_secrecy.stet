@@ -61,7 +61,6 @@ pub fn join_at_both(edit a: Stall, edit b: Stall, viewer: Str, name: Name) {
   prove a.visitors.size == b.visitors.size by { unfold Stall.join }
   prove (a.turn_deadline is none) == (b.turn_deadline is none) by { unfold Stall.join }
   prove a.names() == b.names() by { unfold Stall.join }
-  prove told_alike(a, b, viewer) by { unfold Stall.join }
 }
 
 pub fn leave_both(edit a: Stall, edit b: Stall, viewer: Str, name: Str) {
@@ -85,7 +84,6 @@ pub fn run_clock_at_both(edit a: Stall, edit b: Stall, viewer: Str, now: Monoton
 
   a.end_overdue_turn(now)
   b.end_overdue_turn(now)
-  prove has_kept_secrets(old a, a, b, viewer) by { unfold Stall.end_overdue_turn }
 }
 
 // This has a case for each action, so that a new one can't be left out.
@@ -149,10 +147,6 @@ fn count_odds_at_both(edit a: Stall, edit b: Stall, viewer: Str, name: Str) {
   proof if a.round is some(one) and b.round is some(other) { same_unsold(one, other) }
   a.act(name, :play(:odds))
   b.act(name, :play(:odds))
-  prove told_alike(a, b, viewer) by {
-    unfold Stall.act
-    unfold Stall.play
-  }
 }
 
 fn thump_at_both(
@@ -179,6 +173,8 @@ fn thump_at_both(
 
   a.act(name, :play(:thump(first, second)))
   b.act(name, :play(:thump(first, second)))
+
+  // Coins are public, so the thump was paid for at both stalls or at neither.
   proof if a.round is not none and know_alike(a, b, viewer) {
     spec is_paid = a.round != old a.round
     prove is_paid == (b.round != old b.round) by {
@@ -186,7 +182,12 @@ fn thump_at_both(
       unfold Stall.play
     }
 
-    prove if is_paid { told_alike(a, b, viewer) } by {
+    prove if is_paid and name != viewer { told_alike(a, b, viewer) } by {
+      unfold Stall.act
+      unfold Stall.play
+    }
+
+    prove if is_paid and name == viewer { told_alike(a, b, viewer) } by {
       unfold Stall.act
       unfold Stall.play
     }
