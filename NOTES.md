@@ -1,6 +1,7 @@
 # Notes
 
 ## Open questions about the spec
+- Is it all right that paying can give an answer away? Everyone sees what a shopper pays for, and nobody pays for what follows. So if I know that A is riper than B, and a rival who knows it too thumps B and C and then pays to thump A and C, I can tell that C is riper than B without overhearing. We take rule 4 to be about what the server says, and leave this as part of the game. To stop it, we'd have to hide coins, and have a free comparison be announced and take a turn like any other.
 - It gives no prices, prizes or number of players, and doesn't say what makes a purchase wise. We chose them, and README.md gives them.
 - Should a shopper see their odds during the round, or only afterward? We show them at any time, for nothing.
 - Should the odds use what a shopper could guess from the others' moves, such as which melon a rival bought? We take "what that shopper heard" strictly, so they don't.

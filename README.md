@@ -37,18 +37,28 @@ You score 100 for your exact rank, or 30 if you're one off, plus the coins that 
 A purchase is **wise** if it was worth at least 30, and at least nine tenths as much as the best melon still on the stall. Any other is **lucky** if it won more than it was worth. A wise one that won less is also called unlucky.
 
 ## What's proved
-These hold for every call of the game's rules that returns.
-- All that any shopper has heard agrees with the round's ranking, and no move changes that ranking.
+These hold for every call that returns. They cover a round and the stall where it's played, but not the network.
+
+**The round**
+- All that any shopper has heard agrees with the round's ranking. No move changes that ranking, or the rank that anyone wants.
 - The counts behind the odds are exactly the number of rankings that fit the comparisons they're given, in all and for each melon at each rank.
-- A thump or an overhearing is free, and changes nothing, exactly when every ranking that fits what the shopper has heard gives the same answer. Otherwise that shopper alone pays its price and learns the answer.
-- No two shoppers want the same rank, and no melon is sold twice.
-- Only the shopper whose turn it is can thump or buy. A legal move is never refused, and a refused one changes nothing.
-- Given each melon's worth, a purchase is called wise by the rule above, whatever rank it turned out to have.
+- A thump or an overhearing is free, and changes nothing, exactly when every ranking that fits what the shopper has heard gives the same answer. Otherwise that shopper alone pays its price and learns the answer. No other move costs or teaches anything.
+- Each paid thump is listed with the pair that was asked, and nothing else changes the list. Whoever overhears it gets the answer that its thumper got.
+- No two shoppers want the same rank, and no melon is sold twice. A purchase records exactly the melons that were unsold, and changes no other shopper.
+- Only the shopper whose turn it is can thump or buy, and the turn then goes to the next in order who's still shopping. The round never refuses a legal move, and a refused one changes nothing.
+- Prizes, worth, scores, and whether a purchase was wise or lucky follow the rules above. Whether it was wise doesn't depend on the rank that it turned out to have.
+- The ranking and the wishes come from separate shuffles, in which each order comes from exactly one list of random draws. So all rankings are equally likely, if the system's random numbers are fair.
+
+**The stall**
+- A player's move is made from their own seat, as they gave it. Nothing that they do, including leaving, spends another's coins, buys for them or ends their turn. Taking a departed shopper's name doesn't give you their seat.
+- Your odds, the answers in your `look` and your verdict are worked out from what you heard. Putting those into words is only tested.
+- Until a round ends, all that you're told depends only on your own wish and answers, and on what's public: who's there, the order of play, whose turn it is, the thumped pairs, and each shopper's coins and purchase. That covers starting, joining, leaving, missed turns and every move and refusal at the stall. The results are only made once nobody is shopping. This says nothing of how long a reply takes, or of what you can infer from what's public (see NOTES.md).
+- Everyone who's still shopping is at the stall, and has missed fewer than three turns. During a round the clock runs whenever two or more people are there. Ending an overdue turn passes it on, and counts it as missed.
 
 ## What's only tested
-- All that players type and are shown, including that your odds are counted from your own comparisons, and that your answers and your wanted rank aren't shown to others.
-- Prizes, worth, luck, scores and winners.
-- Joining, leaving, the order of turns, the turn clock and shutdown.
-- That a deal can put any melon at any rank. That it has each melon once is checked on every deal.
+- Reading what players type, and the wording and layout of what they're shown, including that each paid thump and overhearing is announced.
+- That a connection reaches its own stall, and is sent what the stall tells it.
+- That the server ends a turn after 90 seconds, that a free thump doesn't buy time, and that a round of silent shoppers ends by itself.
+- Winners and ties, that each player is as likely to go first, dropped connections and shutdown.
 
-The rules are in src/round.stet, the counting in src/odds.stet and the verdicts in src/verdict.stet. test/play.py plays a six-shopper round against the built server, and recounts the odds by itself.
+The rules are in src/round.stet, the counting in src/odds.stet, the verdicts in src/verdict.stet and the proof of secrecy in src/stall_secrecy.stet. test/play.py plays a six-shopper round against the built server, and recounts the odds by itself.
