@@ -50,9 +50,9 @@ These hold for every call that returns. They cover a round and the stall where i
 - The ranking and the wishes come from separate shuffles, in which each order comes from exactly one list of random draws. So all rankings are equally likely, if the system's random numbers are fair.
 
 **The stall**
-- A player's move is made from their own seat, as they gave it. Nothing that they do, including leaving, spends another's coins, buys for them or ends their turn. Taking a departed shopper's name doesn't give you their seat.
+- A player's move is made from their own seat, as they gave it. Nothing that they do, including leaving, spends another's coins, buys for them, or ends their turn or their shopping. Joining under a departed shopper's name doesn't give you their seat.
 - Your odds, the answers in your `look` and your verdict are worked out from what you heard. Putting those into words is only tested.
-- Until a round ends, all that you're told depends only on your own wish and answers, and on what's public: who's there, the order of play, whose turn it is, the thumped pairs, and each shopper's coins and purchase. That covers starting, joining, leaving, missed turns and every move and refusal at the stall. The results are only made once nobody is shopping. This says nothing of how long a reply takes, or of what you can infer from what's public (see NOTES.md).
+- Until a round ends, all that you're told depends only on your own wish and answers, and on what's public: who's there, the order of play, whose turn it is, who has run out of time, the thumped pairs, and each shopper's coins and purchase. That covers starting, joining, leaving, missed turns and every move and refusal at the stall. The results are only made once nobody is shopping. This says nothing of how long a reply takes, or of what you can infer from what's public (see NOTES.md).
 - Everyone who's still shopping is at the stall, and has missed fewer than three turns. During a round the clock runs whenever two or more people are there. Ending an overdue turn passes it on, and counts it as missed.
 
 ## What's only tested

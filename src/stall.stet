@@ -105,6 +105,8 @@ pub fn Stall.leave(edit self, name: Str) {
       and spares_others(was, now, name)
   }
 
+  claim if old @round is some(was) and @round is none { is_last_shopper(was, name) }
+
   at = @visitors.find_where(visitor => visitor.name == name) else panic("nobody leaves twice")
   seat = @visitors.remove(at).seat
   @announce("{name} leaves.")
@@ -158,7 +160,7 @@ pub fn Stall.act(edit self, name: Str, action: Action) {
 // Nothing that a player types can spend another's coins, buy for them or cut their turn short.
 spec fn leaves_others_alone(before: Stall, after: Stall, name: Str) -> Bool {
   was = before.round else return true
-  now = after.round else return has_turn(was, name) or was.turn is none
+  now = after.round else return is_last_shopper(was, name)
   spares_others(was, now, name)
     and (has_turn(was, name) or after.turn_deadline == before.turn_deadline)
 }
@@ -166,6 +168,10 @@ spec fn leaves_others_alone(before: Stall, after: Stall, name: Str) -> Bool {
 spec fn spares_others(was: Round, now: Round, name: Str) -> Bool {
   (has_turn(was, name) or now.turn == was.turn)
     and every seat, other in was.shoppers { other.name == name or now.shoppers.get(seat) == other }
+}
+
+spec fn is_last_shopper(round: Round, name: Str) -> Bool {
+  every other in round.shoppers { other.name == name or not other.is_shopping() }
 }
 
 spec fn has_turn(round: Round, name: Str) -> Bool {
