@@ -173,3 +173,21 @@ test "the clock only runs while somebody else is at the stall" with scenarios {
     expect receive("ann") == "bob leaves.\n"
   })
 }
+
+test "a stranger who keeps coming and going can't put a shopper out of the round" with scenarios {
+  set_time_limit(120s)
+  with_server(() => {
+    join("ann")
+    _ = send("ann", "start\n")
+
+    // Ann's client reads nothing for these few seconds.
+    for _ in 0..2000 {
+      _ = write_bytes("stranger", "join {"x".repeat(16)}\nquit\n", 2ms)
+      close("stranger")
+    }
+
+    news = receive("ann")
+    expect news.contains(" arrives.") and not news.contains("You fell too far behind.")
+    expect send("ann", "buy a\n").starts_with("ann buys A.\n")
+  })
+}
