@@ -19,6 +19,7 @@
 - Nothing is saved, and there are no accounts. Anyone who knows a stall's name can join it, and scores don't carry over between rounds.
 - Capitals make no difference. A name is 1 to 16 ASCII letters or digits, and is unique at its stall.
 - A stall holds six people. Whoever comes during a round watches it, and plays in the next.
+- A stall lets in 30 arrivals at once, and then one every two seconds, so that announcing them can't swamp its shoppers.
 - The order of play is drawn afresh for each round.
 - A shopper who disconnects, or is put out, before buying scores nothing and can't return to that round. One who has bought keeps their score.
 - Everyone sees who pays to overhear which thump, and each shopper's coins. A free comparison isn't announced or numbered.

@@ -191,3 +191,19 @@ test "a stranger who keeps coming and going can't put a shopper out of the round
     expect send("ann", "buy a\n").starts_with("ann buys A.\n")
   })
 }
+
+test "somebody who's turned away from a busy stall can try again" with scenarios {
+  with_server(() => {
+    join("ann")
+    var reply = ""
+    for _ in 0..40 {
+      reply = send("bob", "join bob\n")
+      if reply.contains("! ") { break }
+      close("bob")
+    }
+
+    expect reply.contains("! Too many have just come and gone at that stall.")
+    wait(2s)
+    expect send("bob", "join bob\n").contains("Here now: ann, bob.")
+  })
+}

@@ -1,4 +1,5 @@
 // The stalls, which all connections share. A stall lasts as long as somebody is at it.
+import rate_limit { Bucket, BucketLimit }
 import shared_state { SharedState, Table, Visitor }
 import tasks
 import ./command { Action, Name }
@@ -6,11 +7,18 @@ import ./stall { Outbox, Stall, TurnedAway }
 
 const stall_changed = tasks.Notify.new()
 
+// Each arrival is announced, so a flood of them would fill the shoppers' outboxes and cut them off.
+const arrival_limit: BucketLimit = BucketLimit { n: 30, per: 1m, burst: 30 }
+
 pub shared port Market = SharedState<State>
 
-pub type State { stalls: Table<Text, Stall> = Table() }
+// Both tables have a row for each stall.
+pub type State { stalls: Table<Text, Stall> = Table(), arrivals: Table<Text, Bucket> = Table() }
 
-fn State.visit_tables(edit self, edit visitor: Visitor) { @stalls.visit(edit visitor) }
+fn State.visit_tables(edit self, edit visitor: Visitor) {
+  @stalls.visit(edit visitor)
+  @arrivals.visit(edit visitor)
+}
 
 pub fn new() -> SharedState<State> { shared_state.new(State {}, State.visit_tables) }
 
@@ -20,6 +28,11 @@ pub unique type Place { stall_name: Text, name: Text } cleanup leave(stall_name,
 pub fn join(stall_name: Name, name: Name) -> Place fails TurnedAway {
   shared_state.change(Market, (state, tx) => {
     state.stalls.get_or_insert(stall_name, Stall(stall_name)).join(name)
+
+    // Failing undoes the join.
+    now = Clock.monotonic()
+    edit arrivals = state.arrivals.get_or_insert(stall_name, Bucket.full(arrival_limit, now))
+    if arrivals.try_take(arrival_limit, now) is :wait(_) { fail TurnedAway.too_busy }
     tx.wake_all(changes_at(stall_name))
   })
 
@@ -29,7 +42,11 @@ pub fn join(stall_name: Name, name: Name) -> Place fails TurnedAway {
 fn leave(stall_name: Str, name: Str) {
   shared_state.change(Market, (state, tx) => {
     state.stalls.at_to_edit(stall_name).leave(name)
-    if state.stalls.at(stall_name).is_deserted() { state.stalls.remove(stall_name) }
+    if state.stalls.at(stall_name).is_deserted() {
+      state.stalls.remove(stall_name)
+      state.arrivals.remove(stall_name)
+    }
+
     tx.wake_all(changes_at(stall_name))
   })
 }

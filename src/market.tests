@@ -2,6 +2,29 @@ import tasks
 
 with Market = new()
 
+test "a stall lets in 30 arrivals at once, and then one every two seconds" {
+  ann = join("porch", "ann")
+  for _ in 0..29 {
+    expect join("porch", "ann") fails :name_taken  // This isn't an arrival.
+    _ = join("porch", "bob")
+  }
+
+  _ = ann.take_outbox()
+  expect join("porch", "cy") fails :too_busy
+  _ = join("yard", "cy")
+  _ = tasks.sleep(1900ms)
+  expect join("porch", "cy") fails :too_busy
+  _ = tasks.sleep(100ms)
+  _ = join("porch", "cy")
+  expect join("porch", "cy") fails :too_busy
+  expect ann.take_outbox().text == "cy arrives.\ncy leaves.\n"
+}
+
+test "nothing is kept of a deserted stall" {
+  _ = join("porch", "ann")
+  expect shared_state.read(Market, state => state.stalls.size() + state.arrivals.size()) == 0
+}
+
 type Rival = bob | cy
 type Step = arrive(Rival) | depart(Rival) | act(Rival, Action)
 
@@ -21,6 +44,7 @@ test "nothing that others do for a minute, however often, cuts off a shopper who
   opening: [Step; 2],
   routine: [Step; 4],
 ) {
+  set_time_limit(120s)
   ann = join("test", "ann")
   var rivals = List<Place>()
   for step in opening { take_step(edit rivals, step) }

@@ -65,6 +65,7 @@ spec fn is_attended(round: Round, visitors: [Visitor]) -> Bool {
 pub table TurnedAway | advice: Str {
   name_taken         | "Somebody at that stall has that name. Try another."
   stall_full         | "That stall is full. Open another with `join NAME STALL`."
+  too_busy           | "Too many have just come and gone at that stall. Try again in a moment."
 }
 
 pub fn Stall.new(name: Name) -> Stall {
