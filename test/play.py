@@ -6,9 +6,11 @@ import random
 import re
 import socket
 import subprocess
+import time
 
 PORT = int(os.environ["PORT"])
 MELONS = "ABCDEFGHIJKL"
+MAX_SECONDS = 0.01  # Every stall waits while the server answers one command.
 
 
 class Player:
@@ -32,6 +34,13 @@ class Player:
     def ask(self, command, mark):
         self.socket.sendall(f"{command}\n".encode())
         return self.read_through(mark)
+
+    def timed(self, command):
+        """Returns the seconds that a command took, and its answer. A refusal marks its end."""
+        self.ask("join again", "at a stall already")
+        began = time.perf_counter()
+        answer = self.ask(f"{command}\njoin again", "at a stall already")
+        return time.perf_counter() - began, answer
 
     def knows(self, riper, greener):
         return riper == greener or any(self.knows(b, greener) for a, b in self.heard if a == riper)
@@ -112,6 +121,21 @@ def full_round():
     assert len(rankings) == 1
 
 
+def longest_round():
+    """Six shoppers spend all their coins on thumps, and a look is still quick."""
+    everyone = {f"p{n}": Player(f"p{n}", "long") for n in range(6)}
+    _, opening = everyone["p0"].timed("start")
+    order = [everyone[name] for name in re.search(r"play: (.*)\.", opening)[1].split(", ")]
+    for _ in range(15):
+        for player in order:
+            pair = random.choice([(a, b) for a in MELONS for b in MELONS if player.is_news(a, b)])
+            player.listen(f"thump {pair[0]} {pair[1]}", pair, 2)
+
+    # The quickest of several tries leaves out the machine's other work.
+    seconds = min(player.timed("look")[0] for player in order * 3)
+    assert seconds < MAX_SECONDS, f"look took {seconds * 1000:.0f} ms"
+
+
 def crowd():
     """Sixty full stalls play at once."""
     stalls = [[Player(f"p{seat}", f"crowd{n}") for seat in range(6)] for n in range(60)]
@@ -128,6 +152,7 @@ def main():
     try:
         assert server.stdout.readline().startswith("listening on")
         full_round()
+        longest_round()
         crowd()
         server.terminate()
         assert server.wait(10) == 0
