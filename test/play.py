@@ -1,5 +1,6 @@
 #!/usr/bin/env python3
 """Plays against the built server, over real sockets. PROGRAM is its path, and PORT is a free port."""
+import collections
 import functools
 import os
 import random
@@ -121,19 +122,44 @@ def full_round():
     assert len(rankings) == 1
 
 
-def longest_round():
-    """Six shoppers spend all their coins on thumps, and a look is still quick."""
-    everyone = {f"p{n}": Player(f"p{n}", "long") for n in range(6)}
-    _, opening = everyone["p0"].timed("start")
-    order = [everyone[name] for name in re.search(r"play: (.*)\.", opening)[1].split(", ")]
-    for _ in range(15):
-        for player in order:
-            pair = random.choice([(a, b) for a in MELONS for b in MELONS if player.is_news(a, b)])
-            player.listen(f"thump {pair[0]} {pair[1]}", pair, 2)
+def longest_round(stall):
+    """Six shoppers spend all their coins on thumps, and try every command as they go.
 
-    # The quickest of several tries leaves out the machine's other work.
-    seconds = min(player.timed("look")[0] for player in order * 3)
-    assert seconds < MAX_SECONDS, f"look took {seconds * 1000:.0f} ms"
+    Yields each command's name, the stage of the round, and the seconds that it took.
+    """
+    everyone = {f"p{n}": Player(f"p{n}", stall) for n in range(6)}
+    seconds, opening = everyone["p0"].timed("start")
+    yield "start", 0, seconds
+
+    order = [everyone[name] for name in re.search(r"play: (.*)\.", opening)[1].split(", ")]
+    for lap in range(15):
+        for seat, player in enumerate(order):
+            a, b = random.choice([(a, b) for a in MELONS for b in MELONS if player.is_news(a, b)])
+            seconds, answer = player.timed(f"thump {a} {b}")
+            player.heard.add(re.search(r"(.) sounds deeper than (.), so it's riper", answer).groups())
+            yield "thump", lap, seconds
+            for command in ["look", "odds", f"overhear {lap * 6 + seat + 1}", "help"]:
+                yield command.split()[0], lap, player.timed(command)[0]
+
+    # The last purchase also does the work of judging each shopper.
+    for seat, player in enumerate(order):
+        seconds, answer = player.timed(f"buy {MELONS[seat]}")
+        yield "buy", seat, seconds / max(answer.count("wanted rank"), 1)
+
+
+def no_command_is_slow():
+    """Takes the quickest of several tries, which leaves out the machine's other work."""
+    tries = collections.defaultdict(list)
+    for n in range(5):
+        for command, stage, seconds in longest_round(f"long{n}"):
+            tries[command, stage].append(seconds)
+    slow = {step: min(times) for step, times in tries.items() if min(times) > MAX_SECONDS}
+    assert not slow, {step: f"{seconds * 1000:.0f} ms" for step, seconds in slow.items()}
+
+    # A new command has to be timed too.
+    _, listing = Player("reader", "library").timed("help")
+    listed = set(re.findall(r"^  (\w+)", listing, re.MULTILINE))
+    assert listed - {command for command, _ in tries} == {"join", "quit"}, listed
 
 
 def crowd():
@@ -152,7 +178,7 @@ def main():
     try:
         assert server.stdout.readline().startswith("listening on")
         full_round()
-        longest_round()
+        no_command_is_slow()
         crowd()
         server.terminate()
         assert server.wait(10) == 0
