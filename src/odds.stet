@@ -123,14 +123,46 @@ pub proof fn what_follows_is_true(ranking: Ranking, heard: [Comparison]) {
   each_ranking_is_listed_once(ranking)
 }
 
-// A comparison follows from what was heard if no ranking fits both that and its opposite.
+// Whether some ranking fits all that was heard.
+pub spec fn is_possible(heard: [Comparison]) -> Bool {
+  opaque
+  any order in all_rankings() { fits(order, heard) }
+}
+
+pub proof fn what_is_true_is_possible(ranking: Ranking, heard: [Comparison]) {
+  require fits(ranking, heard)
+  claim is_possible(heard)
+
+  each_ranking_is_listed_once(ranking)
+}
+
+// A comparison follows from what was heard if a chain of comparisons leads to it. A look asks this
+// of every thump, so it has to be much quicker than counting.
 pub fn follows(heard: [Comparison], comparison: Comparison) -> Bool {
-  require comparison.riper != comparison.greener
+  proved require is_possible(heard)
   claim result == implies(heard, comparison)
 
-  opposite = Comparison { riper: comparison.greener, greener: comparison.riper }
-  proof implied_unless_opposite_fits(heard, comparison, opposite)
-  count_beginnings(heard + [opposite])[whole_stall] == 0
+  chained = at_least_as_ripe(heard, comparison.greener)
+  proof unchained_is_open(heard, chained, comparison)
+  has(chained, comparison.riper)
+}
+
+// The melon itself, and each that a chain of comparisons shows to be riper.
+fn at_least_as_ripe(heard: [Comparison], melon: Melon) -> MelonSet {
+  claim has(result, melon)
+    and cuts_no_chain(heard, result)
+    and has_none_greener(heard, result, melon)
+
+  var found = including(0, melon)
+  proof chain_starts(heard, melon)
+  loop {
+    invariant has(found, melon) and has_none_greener(heard, found, melon)
+
+    link = heard.first_where(each => has(found, each.greener) and not has(found, each.riper))
+      else return found
+    proof chain_grows(heard, melon, link)
+    found = including(found, link.riper)
+  }
 }
 
 // For each melon, the melons that were heard to be riper than it.

@@ -1,3 +1,5 @@
+import ./melons { all_melons }
+
 const ranking_count = 479_001_600
 
 fn heard_that(pairs: [(Melon, Melon)]) -> List<Comparison> {
@@ -20,6 +22,24 @@ test "a chain of thumps settles its ends, but a fork doesn't" {
   expect follows(heard_that([(0, 1), (2, 3), (1, 2)]), Comparison { riper: 0, greener: 3 })
   expect not follows(heard_that([(0, 1), (1, 2)]), Comparison { riper: 2, greener: 0 })
   expect not follows(heard_that([(0, 1), (2, 1)]), Comparison { riper: 0, greener: 2 })
+}
+
+test "a chain can run through every melon, in whatever order its links were heard" {
+  links = heard_that(List.filled_by(11, at => (all_melons[at + 1], all_melons[at])))
+  heard = each(links, links.reversed())
+  expect follows(heard, Comparison { riper: 11, greener: 0 })
+  expect not follows(heard, Comparison { riper: 0, greener: 11 })
+}
+
+test "a comparison follows exactly when no ranking is counted for its opposite" (
+  pairs: [(Melon, Melon); 20],
+  asked: Comparison,
+) {
+  heard = pairs.filter(pair => pair.0 != pair.1).map(((a, b)) => melons.compare(all_melons, a, b))
+  opposite = Comparison { riper: asked.greener, greener: asked.riper }
+  if asked != opposite {
+    expect follows(heard, asked) == (count(heard + [opposite]).total == 0)
+  }
 }
 
 const loose_count = 6

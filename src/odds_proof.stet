@@ -307,33 +307,85 @@ proof fn tally_adds(
 
 // What follows from what was heard.
 
-proof fn fits_one_way(
-  order: [Melon],
-  heard: [Comparison],
-  comparison: Comparison,
-  opposite: Comparison,
-) {
-  require arranges(order, whole_stall), comparison.riper != comparison.greener
-  require opposite.riper == comparison.greener, opposite.greener == comparison.riper
-  claim fits(order, heard + [opposite]) == (fits(order, heard) and not fits(order, [comparison]))
-
-  arranges_means(order, whole_stall)
-  prove order.has(comparison.riper) and order.has(comparison.greener)
-  prove fits(order, [opposite]) != fits(order, [comparison])
+// Whatever was heard to be riper than one of the set's melons is in the set too.
+spec fn cuts_no_chain(heard: [Comparison], set: MelonSet) -> Bool {
+  every link in heard { has(set, link.riper) or not has(set, link.greener) }
 }
 
-proof fn implied_unless_opposite_fits(
-  heard: [Comparison],
-  comparison: Comparison,
-  opposite: Comparison,
-) {
-  require comparison.riper != comparison.greener
-  require opposite.riper == comparison.greener, opposite.greener == comparison.riper
-  claim implies(heard, comparison) == (fitting(heard + [opposite], whole_stall, melon_count) == 0)
+spec fn has_none_greener(heard: [Comparison], set: MelonSet, melon: Melon) -> Bool {
+  every other in 0..melon_count {
+    if has(set, other) { implies(heard, Comparison { riper: other, greener: melon }) }
+  }
+}
+
+proof fn chain_starts(heard: [Comparison], melon: Melon) {
+  claim implies(heard, Comparison { riper: melon, greener: melon })
 
   prove every order in all_rankings() {
-    fits(order, heard + [opposite]) == (fits(order, heard) and not fits(order, [comparison]))
+    fits(order, [Comparison { riper: melon, greener: melon }])
   } by {
-    fits_one_way(order, heard, comparison, opposite)
+    arranges_means(order, whole_stall)
+  }
+}
+
+proof fn chain_grows(heard: [Comparison], melon: Melon, link: Comparison) {
+  spec shorter = Comparison { riper: link.greener, greener: melon }
+  spec longer = Comparison { riper: link.riper, greener: melon }
+
+  require heard.has(link), implies(heard, shorter)
+
+  claim implies(heard, longer)
+
+  prove every order in all_rankings() {
+    if fits(order, heard) { fits(order, [longer]) }
+  } by {
+    arranges_means(order, whole_stall)
+    prove order.has(link.greener)
+  }
+}
+
+// An order with a set's melons moved to the ripe end.
+spec fn moved_up(order: [Melon], set: MelonSet) -> [Melon] {
+  order.filter(melon => not has(set, melon)) + order.filter(melon => has(set, melon))
+}
+
+proof fn moving_up_fits(heard: [Comparison], order: [Melon], set: MelonSet) {
+  require fits(order, heard), cuts_no_chain(heard, set)
+  claim fits(moved_up(order, set), heard)
+}
+
+proof fn moving_up_keeps_melons(order: [Melon], set: MelonSet) {
+  require has_no_repeats(order)
+  claim moved_up(order, set).size == order.size and has_no_repeats(moved_up(order, set))
+}
+
+proof fn moving_up_reverses(order: [Melon], set: MelonSet, comparison: Comparison) {
+  require order.has(comparison.riper), not has(set, comparison.riper)
+  require order.has(comparison.greener), has(set, comparison.greener)
+  claim not fits(moved_up(order, set), [comparison])
+
+  stayed = order.filter(melon => not has(set, melon))
+  moved = order.filter(melon => has(set, melon))
+  prove stayed.has(comparison.riper) and moved.has(comparison.greener)
+  if stayed.find(comparison.riper) is some(i) and moved.find(comparison.greener) is some(j) {
+    prove moved_up(order, set)[i] == comparison.riper
+    prove moved_up(order, set)[stayed.size + j] == comparison.greener
+  }
+}
+
+// With no chain, a comparison could go the other way: take any ranking that fits, and move the
+// supposedly greener melon to the ripe end, along with all that are known to be riper.
+proof fn unchained_is_open(heard: [Comparison], set: MelonSet, comparison: Comparison) {
+  require is_possible(heard), cuts_no_chain(heard, set), has(set, comparison.greener)
+  claim has(set, comparison.riper) or not implies(heard, comparison)
+
+  if not has(set, comparison.riper)
+      and all_rankings().first_where(each => fits(each, heard)) is some(order) {
+    moved = moved_up(order, set)
+    arranges_means(order, whole_stall)
+    moving_up_fits(heard, order, set)
+    moving_up_keeps_melons(order, set)
+    each_ranking_is_listed_once(moved)
+    moving_up_reverses(order, set, comparison)
   }
 }

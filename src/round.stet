@@ -293,6 +293,7 @@ fn Round.listen(edit self, seat: Seat, thump: Thump, price: Int) -> Hearing fail
   require seat < @shoppers.size, @shoppers[seat].is_shopping()
 
   comparison = answer(@ranking, thump)
+  proof odds.what_is_true_is_possible(@ranking, @shoppers[seat].heard + [comparison])
   match @shoppers[seat].pay_to_hear(comparison, price) {
     :paid => Hearing { comparison, is_free: false }
     :already_known => Hearing { comparison, is_free: true }

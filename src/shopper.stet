@@ -1,5 +1,5 @@
 // One shopper's purse, and what they've heard.
-import ./melons { Comparison, Melon, Rank }
+import ./melons { Comparison, Melon, Rank, all_melons }
 import ./odds
 
 pub const starting_coins = 30
@@ -20,12 +20,17 @@ pub type Shopper {
   pub readonly heard: List<Comparison> = [],
   pub status: Status = :shopping,
 }
+  claim odds.is_possible(@heard)
+
   // Coins only go on comparisons, and each of those was news when it was heard.
   claim 0 <= @coins <= starting_coins
   claim starting_coins - @coins <= thump_price * @heard.size
   claim every at, comparison in @heard { not odds.implies(@heard[..at], comparison) }
 
-pub fn Shopper.new(name: Str, wants: Rank) -> Shopper { Shopper { name, wants } }
+pub fn Shopper.new(name: Str, wants: Rank) -> Shopper {
+  proof odds.what_is_true_is_possible(all_melons, [])
+  Shopper { name, wants }
+}
 
 // What everyone can see of a shopper.
 pub data Standing { name: Text, coins: Int, status: Status }
@@ -63,6 +68,7 @@ pub type Charge = paid | already_known | too_poor
 
 pub fn Shopper.pay_to_hear(edit self, comparison: Comparison, price: Price) -> Charge {
   require comparison.riper != comparison.greener
+  proved require odds.is_possible(@heard + [comparison])
   claim (result is :already_known) == odds.implies(old @heard, comparison)
   claim if result is :too_poor { @coins < price }
   claim if result is :paid {
