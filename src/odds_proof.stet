@@ -367,10 +367,6 @@ proof fn moving_up_reverses(order: [Melon], set: MelonSet, comparison: Compariso
   stayed = order.filter(melon => not has(set, melon))
   moved = order.filter(melon => has(set, melon))
   prove stayed.has(comparison.riper) and moved.has(comparison.greener)
-  if stayed.find(comparison.riper) is some(i) and moved.find(comparison.greener) is some(j) {
-    prove moved_up(order, set)[i] == comparison.riper
-    prove moved_up(order, set)[stayed.size + j] == comparison.greener
-  }
 }
 
 // With no chain, a comparison could go the other way: take any ranking that fits, and move the

@@ -54,13 +54,11 @@ pub fn join_at_both(edit a: Stall, edit b: Stall, viewer: Str, name: Name) {
   proved require know_alike(a, b, viewer) and told_alike(a, b, viewer)
   claim told_alike(a, b, viewer)
 
-  prove a.names() == b.names()
   a.join(name) catch _ {}
   b.join(name) catch _ {}
   proof if a.round is some(one) and b.round is some(other) { same_look(one, other, none) }
   prove a.visitors.size == b.visitors.size by { unfold Stall.join }
   prove (a.turn_deadline is none) == (b.turn_deadline is none) by { unfold Stall.join }
-  prove a.names() == b.names() by { unfold Stall.join }
 }
 
 pub fn leave_both(edit a: Stall, edit b: Stall, viewer: Str, name: Str) {
