@@ -2,6 +2,7 @@
 
 ## Open questions about the spec
 - Is it all right that paying can give an answer away? Everyone sees what a shopper pays for, and nobody pays for what follows. So if I know that A is riper than B, and a rival who knows it too thumps B and C and then pays to thump A and C, I can tell that C is riper than B without overhearing. We take rule 4 to be about what the server says, and leave this as part of the game. To stop it, we'd have to hide coins, and have a free comparison be announced and take a turn like any other.
+- Should players be able to lock a stall, or send somebody away? For now they can only move to a stall whose name is a secret. A stranger can take several seats and pool what they hear, use up the seats or the arrivals, or put a lone player on the clock. A silent one is dealt into every round for 3 hours, and costs each round four and a half minutes.
 - It gives no prices, prizes or number of players, and doesn't say what makes a purchase wise. We chose them, and README.md gives them.
 - Should a shopper see their odds during the round, or only afterward? We show them at any time, for nothing.
 - Should the odds use what a shopper could guess from the others' moves, such as which melon a rival bought? We take "what that shopper heard" strictly, so they don't.
@@ -22,7 +23,7 @@
 - A stall lets in 30 arrivals at once, and then one every two seconds, so that announcing them can't swamp its shoppers.
 - The order of play is drawn afresh for each round.
 - A shopper who disconnects, or is put out, before buying scores nothing and can't return to that round. One who has bought keeps their score.
-- Everyone sees who pays to overhear which thump, and each shopper's coins. A free comparison isn't announced or numbered.
+- Everyone sees who pays to overhear which thump, and each shopper's coins until they buy or go home. A free comparison isn't announced or numbered.
 - A sold melon can't be thumped, but its earlier thumps can be overheard. Its rank stays secret until the end, and it still counts in the odds.
 - Chances and worths are shown rounded down. Verdicts use the exact numbers.
 - Equal scores tie, and a round with one shopper names no winner.

@@ -50,15 +50,18 @@ These hold for every call that returns. They cover a round and the stall where i
 - The ranking and the wishes come from separate shuffles, in which each order comes from exactly one list of random draws. So all rankings are equally likely, if the system's random numbers are fair.
 
 **The stall**
-- A player's move is made from their own seat, as they gave it. Nothing that they do, including leaving, spends another's coins, buys for them, or ends their turn or their shopping. Joining under a departed shopper's name doesn't give you their seat.
+- The only move that's made for a player is the one they gave, from their own seat. No command of theirs, nor their joining or leaving, spends another's coins, buys for them, or ends their turn or their shopping. Joining under a departed shopper's name doesn't give you their seat.
 - Your odds, the answers in your `look` and your verdict are worked out from what you heard. Putting those into words is only tested.
 - Until a round ends, all that you're told depends only on your own wish and answers, and on what's public: who's there, the order of play, whose turn it is, who has run out of time, the thumped pairs, and each shopper's coins and purchase. That covers starting, joining, leaving, missed turns and every move and refusal at the stall. The results are only made once nobody is shopping. This says nothing of how long a reply takes, or of what you can infer from what's public (see NOTES.md).
 - Everyone who's still shopping is at the stall, and has missed fewer than three turns. During a round the clock runs whenever two or more people are there. Ending an overdue turn passes it on, and counts it as missed.
 
 ## What's only tested
 - Reading what players type, and the wording and layout of what they're shown, including that each paid thump and overhearing is announced.
+- That the stall passes each move on to the round, and tells the player the answer that the round gave.
+- The amounts: starting coins, prices, prizes, and how much a wise purchase has to be worth. The proofs take them from the code.
 - That a connection reaches its own stall, and is sent what the stall tells it.
+- That others can't cut you off by flooding you with news, and that no command holds up the other stalls for long.
 - That the server ends a turn after 90 seconds, that a free thump doesn't buy time, and that a round of silent shoppers ends by itself.
 - Winners and ties, that each player is as likely to go first, dropped connections and shutdown.
 
-The rules are in src/round.stet, the counting in src/odds.stet, the verdicts in src/verdict.stet and the proof of secrecy in src/stall_secrecy.stet. test/play.py plays a six-shopper round against the built server, and recounts the odds by itself.
+The rules are in src/round.stet, the counting in src/odds.stet, the verdicts in src/verdict.stet and the proof of secrecy in src/stall_secrecy.stet. test/play.py plays a six-shopper round against the built server, recounts the odds by itself, and times the commands.
