@@ -1,11 +1,7 @@
 # Notes
 
 ## Open questions about the spec
-- Is it all right that paying can give an answer away? Everyone sees what a shopper pays for, and nobody pays for what follows. So if I know that A is riper than B, and a rival who knows it too thumps B and C and then pays to thump A and C, I can tell that C is riper than B without overhearing. We take rule 4 to be about what the server says, and leave this as part of the game. To stop it, we'd have to hide coins, and have a free comparison be announced and take a turn like any other.
-- Should players be able to lock a stall, or send somebody away? For now they can only move to a stall whose name is a secret. A stranger can take several seats and pool what they hear, use up the seats or the arrivals, or put a lone player on the clock. A silent one is dealt into every round for 3 hours, and costs each round four and a half minutes.
-- It gives no prices, prizes or number of players, and doesn't say what makes a purchase wise. We chose them, and README.md gives them.
-- Should a shopper see their odds during the round, or only afterward? We show them at any time, for nothing.
-- Should the odds use what a shopper could guess from the others' moves, such as which melon a rival bought? We take "what that shopper heard" strictly, so they don't.
+- Rule 10 meets two other rules of the ticket. Nobody can join under a regular's name, and changing the number of regulars uses up the stall's arrivals, which can make a newcomer wait. We keep both, and take rule 10 to be about seats.
 
 ## Rules that must always hold
 1. Every thump that I hear, or overhear, agrees with one ranking, which never changes during the round.
@@ -15,15 +11,27 @@
 5. No other shopper wants my rank, and no melon is sold twice.
 6. My purchase is judged wise by what I had heard, and never by how it turned out.
 7. Nobody takes my turn, and a shopper who vanishes or falls silent can't hold up the round for good.
+8. A regular never cheats. What it does depends only on its own wish, what it has heard, what every player can see, and any dice of its own. It never uses the ranking, another's wish or another's answers, even another regular's.
+9. Every rule that holds for a person's round holds with regulars in it, for them as well.
+10. A regular never keeps a person out of a stall or a round, and never holds up a round.
 
 ## Other rules
-- Nothing is saved, and there are no accounts. Anyone who knows a stall's name can join it, and scores don't carry over between rounds.
+- Nothing is saved, and there are no accounts. Scores don't carry over between rounds.
+- Anyone who knows a stall's name can join it, and nobody can lock it or send a person away. A secret name is the way to be private.
 - Capitals make no difference. A name is 1 to 16 ASCII letters or digits, and is unique at its stall.
 - A stall holds six people. Whoever comes during a round watches it, and plays in the next.
-- A stall lets in 30 arrivals at once, and then one every two seconds, so that announcing them can't swamp its shoppers.
+- A stall lets in 30 arrivals at once, and then one every two seconds, so that announcing them can't swamp its shoppers. Each change in the number of regulars counts as one, and is refused in the same way. Their leaving to make room doesn't count.
+- Any person at a stall can set its regulars between rounds, to at most six people and regulars in all. It begins with none, and they stay from round to round. Asking for the number that's there changes nothing, and only the asker gets a reply, which isn't a refusal unless a round is under way.
+- A new regular takes the first of mabel, otis, pearl, rufus, vera and walt that nobody at the stall has, and the newest leaves first. They're announced as people are, and `Here now:` lists them after the people, each as `mabel (regular)`.
+- When people and regulars are more than six, regulars leave until there are six: at once between rounds, or else just after the results. They don't come back unasked.
+- Regulars aren't company for the clock. When the last person leaves, the stall closes, with its regulars and any round.
+- A regular moves within a second of its turn coming, and never misses one. Once no person is shopping, the results come within five seconds. Regulars don't make players at other stalls wait noticeably.
+- A regular thumps and overhears, and buys an unsold melon that's worth the most by what it has heard. Five in a round average at least 70 points each.
+- `help` gives the `regulars` command, and so does the hint that `join` and `look` show between rounds.
 - The order of play is drawn afresh for each round.
 - A shopper who disconnects, or is put out, before buying scores nothing and can't return to that round. One who has bought keeps their score.
-- Everyone sees who pays to overhear which thump, and each shopper's coins until they buy or go home. A free comparison isn't announced or numbered.
+- Everyone sees who pays to overhear which thump, and each shopper's coins until they buy or go home. A free comparison isn't announced or numbered. What you can infer from a rival's paying is part of the game, so rule 4 is about what the server says.
+- A shopper can see their odds at any time, for nothing. They use only what that shopper heard, and not what could be guessed from the others' moves.
 - A sold melon can't be thumped, but its earlier thumps can be overheard. Its rank stays secret until the end, and it still counts in the odds.
 - Chances and worths are shown rounded down. Verdicts use the exact numbers.
 - Equal scores tie, and a round with one shopper names no winner.
