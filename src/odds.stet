@@ -147,6 +147,20 @@ pub fn follows(heard: [Comparison], comparison: Comparison) -> Bool {
   has(chained, comparison.riper)
 }
 
+// `[a][b]` says whether it follows that b is at least as ripe as a.
+pub type Deductions = [[Bool; melon_count]; melon_count]
+
+// This is much quicker than asking `follows` of each pair.
+pub fn all_that_follows(heard: [Comparison]) -> Deductions {
+  var known = [[false; melon_count]; melon_count]
+  for greener in 0..melon_count {
+    chained = at_least_as_ripe(heard, greener)
+    for riper in 0..melon_count { known[greener][riper] = has(chained, riper) }
+  }
+
+  known
+}
+
 // The melon itself, and each that a chain of comparisons shows to be riper.
 fn at_least_as_ripe(heard: [Comparison], melon: Melon) -> MelonSet {
   claim has(result, melon)

@@ -42,6 +42,16 @@ test "a comparison follows exactly when no ranking is counted for its opposite" 
   }
 }
 
+test "the table of all that follows agrees with asking of each pair" (pairs: [(Melon, Melon); 20]) {
+  heard = pairs.filter(pair => pair.0 != pair.1).map(((a, b)) => melons.compare(all_melons, a, b))
+  known = all_that_follows(heard)
+  for greener in all_melons {
+    for riper in all_melons {
+      expect known[greener][riper] == follows(heard, Comparison { riper, greener })
+    }
+  }
+}
+
 const loose_count = 6
 
 type LooseMelon = Int where 0 <= it < loose_count
