@@ -8,10 +8,14 @@ pub type Name = Text where is_name(it)
 
 const default_stall: Name = "market"
 
+pub const max_regulars = 5
+
+pub type RegularCount = Int where 0 <= it <= max_regulars
+
 pub type Command = join(name: Name, stall: Name) | act(Action) | help | quit
 
 // What anyone at a stall can do.
-pub type Action = start | look | play(Move)
+pub type Action = start | look | regulars(RegularCount) | play(Move)
 
 // What only a shopper in the round can do.
 pub type Move = odds | thump(Melon, Melon) | overhear(Int) | buy(Melon)

@@ -1,13 +1,15 @@
 // One stall: who is there, the round that they play, and what each of them is told.
-import ./command { Action, Move, Name }
+import ./command { Action, Move, Name, RegularCount }
 import ./melons { Melon, all_melons, letter }
+import ./regular
 import ./round { Refusal, Round, Seat, deal, deductions_are_true, has_passed_turn, middle_ranks }
 import ./shopper { Shopper }
 import ./view
 
 part stall_proof, stall_secrecy
 
-const max_visitors = middle_ranks.size
+const max_people = middle_ranks.size  // It's also the most shoppers that a round can have.
+const regular_names: List<Name> = ["mabel", "otis", "pearl", "rufus", "vera", "walt"]
 const turn_seconds = 90
 const max_missed_turns = 3
 const max_outbox_size = 64 << 10  // A client that falls further behind than this is disconnected.
@@ -16,16 +18,19 @@ const cut_off_notice = "You fell too far behind. Goodbye.\n"
 // What a visitor has yet to be sent. If `is_last` is set, their connection ends after that.
 pub data Outbox { text: Text = "", is_last: Bool = false }
 
-// A visitor who came after the round began has no seat, and only watches.
+// A person or a regular. One who came after the round began has no seat, and only watches.
 type Visitor { name: Name, seat: Seat? = none, missed_turns: Int = 0, outbox: Outbox = Outbox {} }
 
 // A new pub method that tells anybody anything needs a proof in stall_secrecy.stet.
 pub type Stall {
   name: Name,
-  visitors: List<Visitor> = [],
+  visitors: List<Visitor> = [],  // The people and then the regulars, each in order of arrival.
+  pub readonly regular_count: Size = 0,
   round: Round? = none,
   turn_deadline: MonotonicTime? = none,
 }
+  claim @regular_count <= @visitors.size
+
   // A name picks out one visitor, and their seat is the one that was dealt to that name.
   claim every i, a in @visitors {
     every j, b in @visitors { i == j or a.name != b.name }
@@ -48,7 +53,7 @@ pub type Stall {
 spec fn keeps_moving(stall: Stall) -> Bool {
   round = stall.round else return stall.turn_deadline is none
   round.turn is not none
-    and (stall.turn_deadline is not none) == (stall.visitors.size > 1)
+    and (stall.turn_deadline is not none) == (stall.people_count() > 1)
     and is_attended(round, stall.visitors)
 }
 
@@ -74,11 +79,18 @@ pub fn Stall.new(name: Name) -> Stall {
   Stall { name }
 }
 
-pub fn Stall.is_deserted(self) -> Bool { @visitors.is_empty() }
+pub fn Stall.is_deserted(self) -> Bool { @people_count() == 0 }
+
+fn Stall.people_count(self) -> Size { @visitors.size - @regular_count }
+
+fn Stall.is_regular(self, name: Str) -> Bool {
+  @visitors[@people_count()..].any(visitor => visitor.name == name)
+}
 
 pub fn Stall.join(edit self, name: Name) fails TurnedAway {
   claim succeeds
-    == (old @visitors.size < max_visitors and every other in old @visitors { other.name != name })
+    == ((old self).people_count() < max_people
+      and every other in old @visitors { other.name != name })
 
   // Taking the name of a shopper who has gone doesn't give you their seat.
   claim if succeeds { @visitor(name).seat is none }
@@ -86,10 +98,11 @@ pub fn Stall.join(edit self, name: Name) fails TurnedAway {
   claim old @turn_deadline is none or @turn_deadline == old @turn_deadline
 
   if @visitors.any(visitor => visitor.name == name) { fail TurnedAway.name_taken }
-  if @visitors.size >= max_visitors { fail TurnedAway.stall_full }
+  if @people_count() >= max_people { fail TurnedAway.stall_full }
 
   @announce("{name} arrives.")
-  @visitors.push(Visitor { name })
+  if @round is none { @make_room(@people_count() + 1) }
+  @visitors.insert(@people_count(), Visitor { name })
   @tell(name, @look(name))
   if @round is not none and @turn_deadline is none {
     @restart_clock()
@@ -98,7 +111,8 @@ pub fn Stall.join(edit self, name: Name) fails TurnedAway {
 }
 
 pub fn Stall.leave(edit self, name: Str) {
-  claim @visitors.size == old @visitors.size - 1
+  require not @is_regular(name)
+  claim @people_count() == (old self).people_count() - 1
 
   // Only the one who leaves is sent home, and nobody else gets more time by it.
   claim if old @round is some(was) and @round is some(now) {
@@ -151,7 +165,8 @@ pub fn Stall.act(edit self, name: Str, action: Action) {
 
   match action {
     :start if @round is none => @start_round()
-    :start => @tell(name, "! A round is under way.")
+    :regulars(count) if @round is none => @set_regulars(name, count)
+    :start | :regulars(_) => @tell(name, "! A round is under way.")
     :look => @tell(name, @look(name))
     :play(_) if @round is none => @tell(name, "! Type `start` to begin a round first.")
     :play(move) => @play(name, move) catch refusal { @tell(name, "! {refusal.advice}") }
@@ -179,10 +194,46 @@ spec fn has_turn(round: Round, name: Str) -> Bool {
   round.turn is some(mover) and round.shoppers[mover].name == name
 }
 
+fn Stall.set_regulars(edit self, name: Str, count: RegularCount) {
+  if @people_count() + count > max_people {
+    @tell(name, "! A round has room for {max_people} shoppers, counting people and regulars.")
+  } else if count > @regular_count {
+    @call_regulars(count - @regular_count)
+  } else if count < @regular_count {
+    @dismiss_regulars(@regular_count - count)
+  } else {
+    @tell(name, "The stall already has {count.with_noun("regular", "regulars")}.")
+  }
+}
+
+fn Stall.call_regulars(edit self, count: Size) {
+  free_names = regular_names.filter(name => not @names().has(name))
+  newcomers = free_names[..count]
+  @announce(newcomers.map(name => "{name} arrives.").join("\n"))
+
+  // A regular has no connection, so its outbox is closed from the start.
+  @visitors.append(newcomers.map(name => Visitor { name, outbox: Outbox { is_last: true } }))
+  @regular_count += count
+}
+
+// The newest leave first.
+fn Stall.dismiss_regulars(edit self, count: Size) {
+  leavers = @names().last_items(count).reversed()
+  @regular_count -= count
+  @visitors.truncate(@visitors.size - count)
+  @announce(leavers.map(name => "{name} leaves.").join("\n"))
+}
+
+// Keeps only as many regulars as could play a round with this many people.
+fn Stall.make_room(edit self, people: Size) {
+  excess = people + @regular_count - max_people
+  if excess > 0 { @dismiss_regulars(excess) }
+}
+
 fn Stall.look(self, name: Str) -> Text {
   claim if @round is some(round) { result.ends_with(view.look(round, @visitor(name).seat)) }
 
-  header = "You're at the {@name} stall. Here now: {@names().join(", ")}."
+  header = "You're at the {@name} stall. Here now: {view.roll_call(@names(), @people_count())}."
   round = @round else return "{header}\nType `start` when everyone's here. You can play alone."
   seat = @visitor(name).seat
   aside = if seat is none { "\nYou're watching this round, and can play in the next." } else { "" }
@@ -248,7 +299,7 @@ fn Stall.play(edit self, name: Str, move: Move) fails Refusal {
 }
 
 fn Stall.send_home(edit self, seat: Seat) {
-  claim @visitors.size == old @visitors.size
+  claim @people_count() == (old self).people_count()
   claim old @round is some(was)
     and if was.turn != seat {
       @visitors == old @visitors and @turn_deadline == old @turn_deadline
@@ -273,21 +324,38 @@ fn Stall.begin_turn(edit self) {
   for edit visitor in @visitors { visitor.outbox.add(view.turn(name, visitor.seat == mover)) }
 }
 
-// Somebody who's alone at a stall keeps nobody waiting, so they can take as long as they like.
+// The only person at a stall keeps nobody waiting, so they can take as long as they like.
 fn Stall.restart_clock(edit self) {
   @turn_deadline = if @has_company() { Clock.monotonic() + 1s * turn_seconds } else { none }
 }
 
-fn Stall.has_company(self) -> Bool { @visitors.size > 1 }
+fn Stall.has_company(self) -> Bool { @people_count() > 1 }
 
 fn Stall.announce_time_limit(edit self) { @announce("A turn may take {turn_seconds} seconds.") }
 
+// The regular whose turn it is.
+pub fn Stall.regular_to_move(self) -> Text? {
+  round = try @round
+  name = round.shoppers[try round.turn].name
+  if @is_regular(name) { name } else { none }
+}
+
+// If it's a regular's turn, this makes one move for it, in the same way as for a person.
+pub fn Stall.move_regular(edit self) {
+  name = @regular_to_move() else return
+  seat = @current_round().turn else panic("it's this regular's turn")
+  @act(name, :play(regular.next_move(@current_round(), seat)))
+}
+
+// A regular never misses a turn, however late the server is.
 pub fn Stall.is_overdue(self, now: MonotonicTime) -> Bool {
-  @turn_deadline is some(deadline) and now >= deadline
+  @turn_deadline is some(deadline) and now >= deadline and @regular_to_move() is none
 }
 
 pub fn Stall.end_overdue_turn(edit self, now: MonotonicTime) {
-  spec is_late = old @turn_deadline is some(deadline) and deadline <= now
+  spec is_late = old @turn_deadline is some(deadline)
+    and deadline <= now
+    and (old self).regular_to_move() is none
   claim is_late or self == old self
   claim if is_late
       and old @round is some(was)
@@ -324,6 +392,7 @@ fn Stall.end_round(edit self) {
   @round = none
   @turn_deadline = none
   for edit visitor in @visitors { visitor.seat = none }
+  @make_room(@people_count())
 }
 
 fn Stall.current_round(self) -> edit Round { @round else panic("seats end with their round") }

@@ -159,6 +159,119 @@ test "a visitor who never reads is cut off, and the others aren't" {
   expect not stall.take_outbox("ann").is_last
 }
 
+// Nobody has any news waiting.
+fn stall_of(people: [Name], regulars: RegularCount) -> Stall {
+  var stall = Stall("test")
+  for name in people { stall.join(name) }
+  stall.act(people[0], :regulars(regulars))
+  for name in people { _ = stall.take_outbox(name) }
+
+  stall
+}
+
+fn Stall.news(edit self, name: Str) -> Text { @take_outbox(name).text }
+
+test "regulars take the first free names, and the newest leaves first" {
+  var stall = stall_of(["mabel", "bob"], 0)
+  stall.act("bob", :regulars(2))
+  expect stall.news(each("mabel", "bob")) == "otis arrives.\npearl arrives.\n"
+  expect stall.join("otis") fails :name_taken
+
+  stall.leave("mabel")
+  stall.act("bob", :regulars(3))
+  stall.join("cy")
+  expect stall.ask("bob", "look")
+    .contains("Here now: bob, cy, otis (regular), pearl (regular), mabel (regular).\n")
+  stall.act("cy", :regulars(1))
+  expect stall.news("bob") == "mabel leaves.\npearl leaves.\n"
+}
+
+test "the sixth name is used when a person has one of the others" {
+  expect stall_of(["otis"], 5).names() == ["otis", "mabel", "pearl", "rufus", "vera", "walt"]
+}
+
+test "asking for too many regulars, or for those that are there, only gets a reply" {
+  var stall = stall_of(["ann", "bob"], 1)
+  stall.act("ann", :regulars(5))
+  stall.act("ann", :regulars(1))
+  expect stall.news("ann") == """
+    ! A round has room for 6 shoppers, counting people and regulars.
+    The stall already has 1 regular.
+
+    """
+  expect stall.names() == ["ann", "bob", "mabel"] and not stall.has_output("bob")
+}
+
+test "regulars can't be changed during a round" {
+  var stall = stall_of(["ann"], 2)
+  _ = stall.ask("ann", "start")
+  stall.act("ann", :regulars(each(0, 2, 3)))
+  expect stall.news("ann") == "! A round is under way.\n" and stall.regular_count == 2
+}
+
+test "between rounds a regular makes room at once, and doesn't come back" {
+  var stall = stall_of(["ann"], 5)
+  stall.join("bob")
+  expect stall.news("ann") == "bob arrives.\nvera leaves.\n"
+  expect not stall.news("bob").contains("vera")
+  stall.leave("bob")
+  expect stall.names() == ["ann", "mabel", "otis", "pearl", "rufus"]
+}
+
+test "a stall holds six people, whatever its regulars are doing" {
+  var stall = stall_of(["ann"], 5)
+  is_playing = each(false, true)
+  if is_playing { stall.act("ann", :start) }
+  for n in 0..5 { stall.join("p{n}") }
+  expect stall.join("zed") fails :stall_full
+  expect stall.regular_count == if is_playing { 5 } else { 0 }
+}
+
+test "regulars aren't company for the clock, and don't keep a stall open" {
+  var stall = stall_of(["ann"], 2)
+  expect not stall.ask("ann", "start").contains("seconds") and stall.turn_deadline is none
+  stall.join("bob")
+  expect stall.news("ann") == "bob arrives.\nA turn may take 90 seconds.\n"
+  stall.leave("bob")
+  expect stall.turn_deadline is none
+  stall.leave("ann")
+  expect stall.is_deserted()
+}
+
+fn Stall.let_regulars_move(edit self) {
+  while @regular_to_move() is not none { @move_regular() }
+}
+
+test "regulars play on to the results, and only then make room for those who watched" {
+  var stall = stall_of(["ann"], 5)
+  stall.act("ann", :start)
+  stall.let_regulars_move()
+  stall.join("bob")
+  stall.join("cy")
+  stall.act("ann", :play(:buy(stall.current_round().unsold()[0])))
+  stall.let_regulars_move()
+
+  news = stall.news("bob")
+  for name in regular_names[..5] {
+    expect [" thumps ", " overhears #", " buys ", " wanted rank "].all(
+      deed => news.contains(name + deed)
+    )
+  }
+
+  expect not news.contains("sounds deeper") and not news.contains("You want")
+  expect news.ends_with("Type `start` for another round.\nvera leaves.\nrufus leaves.\n")
+  stall.act("cy", :start)
+  expect stall.current_round().shoppers.map(shopper => shopper.name).sorted()
+    == ["ann", "bob", "cy", "mabel", "otis", "pearl"]
+}
+
+test "a regular never misses its turn, however late the server is" {
+  var stall = stall_of(["ann", "bob"], 1)
+  stall.act("ann", :start)
+  for _ in 0..20 { stall.end_overdue_turn(Clock.monotonic() + 1h) }
+  expect stall.regular_to_move() == "mabel" and not stall.news("ann").contains("mabel takes too")
+}
+
 // All that ann and cy are told, if ann thumps A and B and then buys, while bob thumps as he likes.
 fn told_to_others(take stall: Stall, pairs: [(Melon, Melon)]) -> (Text, Text) {
   stall.act("ann", :play(:thump(0, 1)))
@@ -184,7 +297,7 @@ test "what others are told doesn't depend on a shopper's answers or wish" (seed:
 }
 
 type Person = ann | bob | cy
-type Event = joins(Person) | leaves(Person) | acts(Person, Action) | time_runs_out
+type Event = joins(Person) | leaves(Person) | acts(Person, Action) | time_runs_out | regular_moves
 
 fn Stall.undergo(edit self, event: Event) {
   match event {
@@ -192,6 +305,7 @@ fn Stall.undergo(edit self, event: Event) {
     :leaves(who) if @names().has(who.name) => @leave(who.name)
     :acts(who, action) if @names().has(who.name) => @act(who.name, action)
     :time_runs_out => @end_overdue_turn(Clock.monotonic() + 1h)
+    :regular_moves => @move_regular()
     else => {}
   }
 }
@@ -208,7 +322,12 @@ test "the turn always belongs to somebody present, and time ends any round" (eve
   }
 
   stall.join("watcher")
-  for _ in 0..3 * max_missed_turns { stall.end_overdue_turn(late) }
+  for _ in 0..3 * max_missed_turns {
+    stall.let_regulars_move()
+    stall.end_overdue_turn(late)
+  }
+
+  stall.let_regulars_move()
   expect stall.round is none
 }
 

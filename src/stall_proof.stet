@@ -36,7 +36,7 @@ spec fn is_seated(was: Visitor, now: Visitor, shoppers: [Shopper]) -> Bool {
 spec fn has_begun_turn(before: Stall, after: Stall) -> Bool {
   round = after.round else return after.turn_deadline is none
   mover = round.turn else return false
-  (after.turn_deadline is not none) == (after.visitors.size > 1)
+  (after.turn_deadline is not none) == (after.people_count() > 1)
     and after.visitors.size == before.visitors.size
     and every at, was in before.visitors {
       is_told(was, after.visitors[at], view.turn(round.shoppers[mover].name, was.seat == mover))

@@ -32,6 +32,7 @@ spec fn know_alike(a: Stall, b: Stall, viewer: Str) -> Bool {
 // The same people are at both stalls, and the viewer has been told the same.
 spec fn told_alike(a: Stall, b: Stall, viewer: Str) -> Bool {
   a.name == b.name
+    and a.regular_count == b.regular_count
     and (a.turn_deadline is none) == (b.turn_deadline is none)
     and a.visitors.size == b.visitors.size
     and every at in 0..a.visitors.size {
@@ -92,6 +93,7 @@ pub fn act_at_both(edit a: Stall, edit b: Stall, viewer: Str, name: Str, action:
   match action {
     :start => start_at_both(edit a, edit b, viewer, name)
     :look => look_at_both(edit a, edit b, viewer, name)
+    :regulars(count) => set_regulars_at_both(edit a, edit b, viewer, name, count)
     :play(:odds) => count_odds_at_both(edit a, edit b, viewer, name)
     :play(:thump(first, second)) => thump_at_both(edit a, edit b, viewer, name, first, second)
     :play(:overhear(number)) => overhear_at_both(edit a, edit b, viewer, name, number)
@@ -135,6 +137,14 @@ fn look_at_both(edit a: Stall, edit b: Stall, viewer: Str, name: Str) {
   a.act(name, :look)
   b.act(name, :look)
   prove told_alike(a, b, viewer) by { unfold Stall.act }
+}
+
+fn set_regulars_at_both(edit a: Stall, edit b: Stall, viewer: Str, name: Str, count: RegularCount) {
+  proved require know_alike(a, b, viewer) and told_alike(a, b, viewer)
+  claim told_alike(a, b, viewer)
+
+  a.act(name, :regulars(count))
+  b.act(name, :regulars(count))
 }
 
 fn count_odds_at_both(edit a: Stall, edit b: Stall, viewer: Str, name: Str) {

@@ -11,6 +11,11 @@ fn wish(shopper: Shopper) -> Text {
   "You want rank {shopper.wants} (1 is the greenest, and 12 the most overripe)."
 }
 
+// The names after the people's are the regulars'.
+pub fn roll_call(names: [Text], people: Size) -> Text {
+  (names[..people] + names[people..].map(name => "{name} (regular)")).join(", ")
+}
+
 pub fn opening(order: [Text]) -> Text {
   "A dozen fresh melons, A to L, are laid out. Order of play: {order.join(", ")}."
 }
