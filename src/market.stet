@@ -1,11 +1,15 @@
 // The stalls, which all connections share. A stall lasts as long as somebody is at it.
 import rate_limit { Bucket, BucketLimit }
-import shared_state { SharedState, Table, Visitor }
+import shared_state { SharedState, Table, Tx, Visitor }
 import tasks
 import ./command { Action, Name }
 import ./stall { Outbox, Stall, TurnedAway }
 
 const stall_changed = tasks.Notify.new()
+const regular_is_due = tasks.Notify.new()
+
+// However many stalls have regulars, they get no more of the server than this many players would.
+const max_regulars_moving = 8
 
 // Each arrival is announced, so a flood of them would fill the shoppers' outboxes and cut them off.
 const arrival_limit: BucketLimit = BucketLimit { n: 30, per: 1m, burst: 30 }
@@ -42,17 +46,18 @@ pub fn join(stall_name: Name, name: Name) -> Place fails TurnedAway {
 fn leave(stall_name: Str, name: Str) {
   shared_state.change(Market, (state, tx) => {
     state.stalls.at_to_edit(stall_name).leave(name)
+    wake_for(edit tx, stall_name, state.stalls.at(stall_name))
     if state.stalls.at(stall_name).is_deserted() {
       state.stalls.remove(stall_name)
       state.arrivals.remove(stall_name)
     }
-
-    tx.wake_all(changes_at(stall_name))
   })
 }
 
 // Runs until the server stops.
-pub fn keep_time() {
+pub fn run_stalls() { _ = tasks.all(keep_time, play_regulars) }
+
+fn keep_time() {
   while tasks.sleep(1s) is :woke {
     now = Clock.monotonic()
     overdue = shared_state.read(
@@ -71,8 +76,47 @@ fn end_overdue_turn(stall_name: Str, now: MonotonicTime) {
   shared_state.change(Market, (state, tx) => {
     edit stall = state.stalls.get_to_edit(stall_name) else return  // Everyone may have just left.
     stall.end_overdue_turn(now)
-    tx.wake_all(changes_at(stall_name))
+    wake_for(edit tx, stall_name, stall)
   })
+}
+
+// Goes round the stalls a turn at a time, so that none waits for another's whole round.
+fn play_regulars() {
+  while tasks.sleep(5ms) is :woke
+      and regular_is_due.wait_until(() => not awaiting_regulars().is_empty()) {
+    due = awaiting_regulars()
+    tasks.each_index(due.size, max_tasks: max_regulars_moving, at => {
+      tasks.isolated(() => take_regulars_turn(due[at])) catch why {
+        Log.line("couldn't take a regular's turn: {why}")
+      }
+
+      _ = tasks.sleep(0s)
+    })
+  }
+}
+
+fn awaiting_regulars() -> List<Text> {
+  shared_state.read(
+    Market,
+    state => state.stalls.keys_where((_, stall) => stall.regular_to_move() is not none),
+  )
+}
+
+// A turn is any overhearing, and then a thump or a purchase. The last shopper takes all of its
+// turns.
+fn take_regulars_turn(stall_name: Str) {
+  shared_state.change(Market, (state, tx) => {
+    edit stall = state.stalls.get_to_edit(stall_name) else return  // Everyone may have just left.
+    mover = stall.regular_to_move() else return
+    while stall.regular_to_move() == mover { stall.move_regular() }
+    wake_for(edit tx, stall_name, stall)
+  })
+}
+
+// Call this after any change that could pass the turn.
+fn wake_for(edit tx: Tx, stall_name: Str, stall: Stall) {
+  tx.wake_all(changes_at(stall_name))
+  if stall.regular_to_move() is not none { tx.wake_all(regular_is_due) }
 }
 
 fn changes_at(stall_name: Str) -> tasks.Notify { stall_changed.derive_from_text(stall_name) }
@@ -81,8 +125,9 @@ pub fn Place.act(self, action: Action) {
   claim before Stall.act(_, name, sent) { name == @name and sent == action }
 
   shared_state.change(Market, (state, tx) => {
-    state.stalls.at_to_edit(@stall_name).act(@name, action)
-    tx.wake_all(changes_at(@stall_name))
+    edit stall = state.stalls.at_to_edit(@stall_name)
+    stall.act(@name, action)
+    wake_for(edit tx, @stall_name, stall)
   })
 }
 

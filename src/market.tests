@@ -25,6 +25,44 @@ test "nothing is kept of a deserted stall" {
   expect shared_state.read(Market, state => state.stalls.size() + state.arrivals.size()) == 0
 }
 
+fn Place.news(self) -> Text { @take_outbox().text }
+
+// Returns ann's and bob's places, in a round with four regulars.
+fn start_with_regulars() -> List<Place> {
+  places = [join("test", "ann"), join("test", "bob")]
+  places[0].act(:regulars(4))
+  places[0].act(:start)
+  places
+}
+
+fn is_persons_turn() -> Bool {
+  shared_state.read(Market, state => state.stalls.at("test").regular_to_move() is none)
+}
+
+test "regulars move within a second, however the turn comes to them" {
+  tasks.cancel_when(
+    () => for _ in 0..10 {
+      var places = start_with_regulars()
+      _ = tasks.sleep(1s)
+      expect is_persons_turn()
+
+      for place in places { place.act(:play(:thump(0, 1))) }
+      _ = tasks.sleep(1s)
+      expect is_persons_turn()
+
+      _ = tasks.sleep(92s)
+      expect places[0].news().count("misses a turn") == 1 and is_persons_turn()
+
+      places[0].act(:look)
+      mover = if places[0].news().contains("Your turn") { 0 } else { 1 }
+      _ = places.remove(mover)
+      _ = tasks.sleep(1s)
+      expect is_persons_turn()
+    },
+    run_stalls,
+  )
+}
+
 type Rival = bob | cy
 type Step = arrive(Rival) | depart(Rival) | act(Rival, Action)
 
