@@ -23,6 +23,7 @@ pub type Move = odds | thump(Melon, Melon) | overhear(Int) | buy(Melon)
 pub table Mistake | advice: Str {
   unknown         | "That isn't a command. `help` lists them."
   bad_join        | "Type `join NAME` or `join NAME STALL`. A name is 1 to 16 letters or digits."
+  bad_regulars    | "Give a number from 0 to 5, as in `regulars 2`."
   bad_thump       | "Name two melons from A to L, as in `thump A B`."
   bad_overhear    | "Give a thump's number, as in `overhear 3`."
   bad_buy         | "Name one melon from A to L, as in `buy A`."
@@ -41,6 +42,8 @@ pub fn parse(line: Str) -> Command fails Mistake {
     ["join", ..] => fail Mistake.bad_join
     ["start"] => :act(:start)
     ["look"] => :act(:look)
+    ["regulars", word] => :act(:regulars(parse_regular_count(word) else fail Mistake.bad_regulars))
+    ["regulars", ..] => fail Mistake.bad_regulars
     ["odds"] => :act(:play(:odds))
     ["thump", first, second] if parse_melon(first) is some(a) and parse_melon(second) is some(b) =>
       :act(:play(:thump(a, b)))
@@ -57,6 +60,8 @@ pub fn parse(line: Str) -> Command fails Mistake {
 
 fn parse_name(word: Str) -> Name { Name.of(word) else fail Mistake.bad_join }
 
+fn parse_regular_count(word: Str) -> RegularCount? { RegularCount.of(try word.to_int()) }
+
 fn parse_melon(word: Str) -> Melon? {
   [byte] = word.bytes else return none
   Melon.of(Int(byte) - 'a')
@@ -68,6 +73,9 @@ expect parse("join") fails :bad_join
 expect parse("join a.b") fails :bad_join
 expect parse("join {"a".repeat(17)}") fails :bad_join
 expect parse("dance") fails :unknown
+expect parse("Regulars 0") == :act(:regulars(0))
+expect parse("regulars 5") == :act(:regulars(5))
+expect parse("regulars {each("", "6", "-1", "two", "1 2")}") fails :bad_regulars
 expect parse("thump a L") == :act(:play(:thump(0, 11)))
 expect parse(each("thump a", "thump a m", "thump a b c")) fails :bad_thump
 expect parse(each("overhear 3", "overhear #3")) == :act(:play(:overhear(3)))

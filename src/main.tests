@@ -1,6 +1,6 @@
 // These tests run the real main on a simulated network and clock.
 import tasks
-import server/scenarios { checkpoint, close, send_sigterm, wait, write_bytes }
+import server/scenarios { checkpoint, close, send_sigterm, wait, write_bytes, write_bytes_until }
 
 fn with_server(scenario: fn()) {
   scenarios.run(main, settings: ["--listen", "127.0.0.1:8090"], scenario)
@@ -205,5 +205,121 @@ test "somebody who's turned away from a busy stall can try again" with scenarios
     expect reply.contains("! Too many have just come and gone at that stall.")
     wait(2s)
     expect send("bob", "join bob\n").contains("Here now: ann, bob.")
+  })
+}
+
+test "a player calls in regulars, and sends them away" with scenarios {
+  with_server(() => {
+    expect send("ann", "regulars 2\n").ends_with("! Type `join NAME` first.\n")
+    expect send("ann", "join ann\n").contains("`regulars N`")
+    expect send("ann", "help\n").contains("  regulars N ")
+    expect send("ann", "regulars 2\n") == "mabel arrives.\notis arrives.\n"
+    expect send("ann", "look\n").contains("Here now: ann, mabel (regular), otis (regular).\n")
+    expect send("ann", "regulars 1\n") == "otis leaves.\n"
+    for count in ["", " 6", " -1", " two"] {
+      expect send("ann", "regulars{count}\n")
+        == "! Give a number from 0 to 5, as in `regulars 2`.\n"
+    }
+
+    expect send("ann", "look\n").contains("Here now: ann, mabel (regular).\n")
+  })
+}
+
+test "regulars and people never share a name" with scenarios {
+  with_server(() => {
+    join("mabel")
+    join("bob")
+    expect send("bob", "regulars 5\n").starts_with("! ")
+    expect send("bob", "regulars 2\n") == "otis arrives.\npearl arrives.\n"
+    expect receive("mabel") == "bob arrives.\notis arrives.\npearl arrives.\n"
+    expect send("other", "join Otis\n").contains("! Somebody at that stall has that name.")
+  })
+}
+
+test "changing the regulars too often is refused as an arrival is" with scenarios {
+  with_server(() => {
+    join("ann")
+    reply = send("ann", "regulars 1\nregulars 0\n".repeat(15))
+    expect reply
+      == "mabel arrives.\nmabel leaves.\n".repeat(14)
+        + "mabel arrives.\n"
+        + "! Too many have just come and gone at that stall. Try again in a moment.\n"
+  })
+}
+
+test "of people who join while regulars are called, all get in and six are left" with scenarios {
+  with_server(() => {
+    join("ann")
+    lines = [
+      ("ann", "regulars 5\nregulars 4\nregulars 3\n"),
+      ("bob", "join bob\n"),
+      ("cy", "join cy\n"),
+    ]
+    replies = simulate(only: [], () => tasks.map(lines, ((name, line)) => send(name, line)))
+    expect replies[1..].all(reply => reply.contains("You're at the market stall."))
+    expect send("ann", "look\n").contains(", mabel (regular), otis (regular), pearl (regular).\n")
+  })
+}
+
+// Ann starts a round. Returns all that she's told up to her first turn.
+fn start_against(regulars: Int) -> Text {
+  join("ann")
+  told = send("ann", "regulars {regulars}\nstart\n") + receive("ann")
+  expect told.ends_with("Your turn: thump two melons, or buy one.\n")
+  told
+}
+
+test "one person among regulars has no time limit, and can overhear them" with scenarios {
+  with_server(() => {
+    expect not start_against(2).contains("seconds")
+    wait(10m)
+    expect send("ann", "regulars 0\n") == "! A round is under way.\n"
+
+    // No single answer settles another pair.
+    told = send("ann", "thump k l\n") + receive("ann")
+    thump = told.lines()
+        .first_where(line => line.contains(" thumps ") and not line.contains("K and L"))
+      else panic("no regular thumped")
+    answer = send("ann", "overhear {thump.cut(':').0}\n").lines()[1]
+    expect answer.ends_with("so it's riper. You have 27 coins left.")
+
+    join("bob")
+    expect receive("ann") == "bob arrives.\nA turn may take 90 seconds.\n"
+    wait(91s)
+    expect receive("ann").starts_with("ann takes too long, and misses a turn.\n")
+
+    close("ann")
+    wait(5s)
+    ranking = receive("bob").lines().first_where(line => line.ends_with("overripe"))
+      else panic("no results")
+    [riper, _, _, _, greener, ..] = answer.words().list() else panic("no answer")
+    expect ranking.cut_text(greener.trim_suffix(",")).1?.contains(riper) == true
+  })
+}
+
+test "once the only person has bought, the results come within five seconds" with scenarios {
+  with_server(() => {
+    _ = start_against(5)
+    since = checkpoint()
+    told = write_bytes_until("ann", "buy a\n", 5s, reply => reply.bytes().contains("another round"))
+      .bytes()
+      .utf8_lossy()
+    expect checkpoint().at - since.at < 5000
+
+    verdicts =
+      told.lines().filter(line => line.contains(" wanted rank ")).map(line => line.words().list())
+    expect Set.of(verdicts.map(words => "{words[3]}")).size == 6  // These are the wishes.
+    expect Set.of(verdicts.map(words => "{words[6]}")).size == 6  // These are the melons.
+    expect told.contains(" wins!\n") or told.contains("It's a tie: ")
+    expect not told.contains(", but ")  // No verdict names a better melon.
+  })
+}
+
+test "a stall closes with its regulars and its round when the last person leaves" with scenarios {
+  with_server(() => {
+    _ = start_against(3)
+    _ = send("ann", "thump a b\nquit\n")
+    expect send("again", "join ann\n").contains("Here now: ann.\nType `start`")
+    expect receive("again") == ""
   })
 }

@@ -32,15 +32,18 @@ pub unique type Place { stall_name: Text, name: Text } cleanup leave(stall_name,
 pub fn join(stall_name: Name, name: Name) -> Place fails TurnedAway {
   shared_state.change(Market, (state, tx) => {
     state.stalls.get_or_insert(stall_name, Stall(stall_name)).join(name)
-
-    // Failing undoes the join.
-    now = Clock.monotonic()
-    edit arrivals = state.arrivals.get_or_insert(stall_name, Bucket.full(arrival_limit, now))
-    if arrivals.try_take(arrival_limit, now) is :wait(_) { fail TurnedAway.too_busy }
+    state.count_arrival(stall_name)
     tx.wake_all(changes_at(stall_name))
   })
 
   Place { stall_name, name }
+}
+
+// Failing undoes the whole change.
+fn State.count_arrival(edit self, stall_name: Str) fails TurnedAway {
+  now = Clock.monotonic()
+  edit arrivals = @arrivals.get_or_insert(stall_name, Bucket.full(arrival_limit, now))
+  if arrivals.try_take(arrival_limit, now) is :wait(_) { fail TurnedAway.too_busy }
 }
 
 fn leave(stall_name: Str, name: Str) {
@@ -121,13 +124,17 @@ fn wake_for(edit tx: Tx, stall_name: Str, stall: Stall) {
 
 fn changes_at(stall_name: Str) -> tasks.Notify { stall_changed.derive_from_text(stall_name) }
 
-pub fn Place.act(self, action: Action) {
+pub fn Place.act(self, action: Action) fails TurnedAway {
   claim before Stall.act(_, name, sent) { name == @name and sent == action }
 
   shared_state.change(Market, (state, tx) => {
     edit stall = state.stalls.at_to_edit(@stall_name)
+    regulars_before = stall.regular_count
     stall.act(@name, action)
     wake_for(edit tx, @stall_name, stall)
+    if action is :regulars(_) and stall.regular_count != regulars_before {
+      state.count_arrival(@stall_name)
+    }
   })
 }
 

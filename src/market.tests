@@ -20,8 +20,29 @@ test "a stall lets in 30 arrivals at once, and then one every two seconds" {
   expect ann.take_outbox().text == "cy arrives.\ncy leaves.\n"
 }
 
+test "each change in the number of regulars counts as one arrival" {
+  ann = join("porch", "ann")
+  ann.act(:regulars(5))
+  bob = join("porch", "bob")  // Vera makes room, which doesn't count.
+  for n in 0..27 {
+    ann.act(:regulars(5))  // This is too many.
+    for _ in 0..2 {
+      ann.act(:regulars(if n % 2 == 0 { 1 } else { 4 }))
+    }
+  }
+
+  _ = (ann.news(), bob.news())
+  expect ann.act(:regulars(each(0, 2))) fails :too_busy
+  expect join("porch", "cy") fails :too_busy
+  ann.act(:regulars(1))
+  expect ann.news() == "The stall already has 1 regular.\n"
+  _ = tasks.sleep(2s)
+  ann.act(:regulars(2))
+  expect bob.news() == "otis arrives.\n"
+}
+
 test "nothing is kept of a deserted stall" {
-  _ = join("porch", "ann")
+  join("porch", "ann").act(:regulars(each(0, 3)))
   expect shared_state.read(Market, state => state.stalls.size() + state.arrivals.size()) == 0
 }
 
@@ -72,7 +93,7 @@ fn take_step(edit rivals: List<Place>, step: Step) {
     :depart(who) => rivals.retain(place => not place.name.starts_with(who.name))
     :act(who, action) => if rivals.first_where(place => place.name.starts_with(who.name))
         is some(place) {
-      place.act(action)
+      place.act(action) catch :too_busy {}
       _ = place.take_outbox()
     }
   }
@@ -86,11 +107,14 @@ test "nothing that others do for a minute, however often, cuts off a shopper who
   ann = join("test", "ann")
   var rivals = List<Place>()
   for step in opening { take_step(edit rivals, step) }
-  ann.act(:start)
-  for _ in 0..2000 {
-    for step in routine { take_step(edit rivals, step) }
-    _ = tasks.sleep(30ms)
-  }
+  if each(true, false) { ann.act(:start) }
+  tasks.cancel_when(
+    () => for _ in 0..2000 {
+      for step in routine { take_step(edit rivals, step) }
+      _ = tasks.sleep(30ms)
+    },
+    play_regulars,
+  )
 
   expect not ann.take_outbox().is_last
 }

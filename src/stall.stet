@@ -13,6 +13,7 @@ const regular_names: List<Name> = ["mabel", "otis", "pearl", "rufus", "vera", "w
 const turn_seconds = 90
 const max_missed_turns = 3
 const max_outbox_size = 64 << 10  // A client that falls further behind than this is disconnected.
+const hint = "Type `start` when everyone's here. You can play alone. For rivals, type `regulars N`."
 const cut_off_notice = "You fell too far behind. Goodbye.\n"
 
 // What a visitor has yet to be sent. If `is_last` is set, their connection ends after that.
@@ -234,7 +235,7 @@ fn Stall.look(self, name: Str) -> Text {
   claim if @round is some(round) { result.ends_with(view.look(round, @visitor(name).seat)) }
 
   header = "You're at the {@name} stall. Here now: {view.roll_call(@names(), @people_count())}."
-  round = @round else return "{header}\nType `start` when everyone's here. You can play alone."
+  round = @round else return "{header}\n{hint}"
   seat = @visitor(name).seat
   aside = if seat is none { "\nYou're watching this round, and can play in the next." } else { "" }
   "{header}{aside}\n{view.look(round, seat)}"

@@ -29,6 +29,7 @@ const help = """
   Melons A to L are secretly ranked from 1 (green) to 12 (overripe), and a
   riper one sounds deeper. Each shopper wants a different rank from 4 to 9.
     join NAME [STALL]  walk up to a stall
+    regulars N         have 0 to {command.max_regulars} rivals whom the server plays (between rounds)
     start              begin a round with everyone at the stall
     thump A B          hear which sounds deeper ({thump_price} coins, and your turn)
     overhear N         hear thump number N, at any time ({overhearing_price} coin)
@@ -99,7 +100,7 @@ fn visit_stall(edit connection: listener.Connection, place: Place) {
 
     match request {
       :join(_, _) => refuse(edit connection, "You're at a stall already.")
-      :act(action) => place.act(action)
+      :act(action) => place.act(action) catch reason { refuse(edit connection, reason.advice) }
       :help => connection.send("{help}\n")
       :quit => return connection.send("Goodbye.\n")
     }

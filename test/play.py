@@ -146,6 +146,10 @@ def longest_round(stall):
         seconds, answer = player.timed(f"buy {MELONS[seat]}")
         yield "buy", seat, seconds / max(answer.count("wanted rank"), 1)
 
+    host = Player("host", f"{stall}host")
+    for count in [5, 0]:
+        yield "regulars", count, host.timed(f"regulars {count}")[0]
+
 
 def no_command_is_slow():
     """Takes the quickest of several tries, which leaves out the machine's other work."""
