@@ -48,6 +48,7 @@ fn State.count_arrival(edit self, stall_name: Str) fails TurnedAway {
 
 fn leave(stall_name: Str, name: Str) {
   shared_state.change(Market, (state, tx) => {
+    // allow(slow-guard): a stall has at most five regulars.
     state.stalls.at_to_edit(stall_name).leave(name)
     wake_for(edit tx, stall_name, state.stalls.at(stall_name))
     if state.stalls.at(stall_name).is_deserted() {
@@ -83,9 +84,10 @@ fn end_overdue_turn(stall_name: Str, now: MonotonicTime) {
   })
 }
 
-// Goes round the stalls a turn at a time, so that none waits for another's whole round.
+// Goes round the stalls a turn at a time, so that none waits for another's whole round. The
+// sleep keeps a turn that panics from being tried again without a break.
 fn play_regulars() {
-  while tasks.sleep(5ms) is :woke
+  while tasks.sleep(1ms) is :woke
       and regular_is_due.wait_until(() => not awaiting_regulars().is_empty()) {
     due = awaiting_regulars()
     tasks.each_index(due.size, max_tasks: max_regulars_moving, at => {

@@ -1,6 +1,7 @@
 #!/usr/bin/env python3
 """Plays against the built server, over real sockets. PROGRAM is its path, and PORT is a free port."""
 import collections
+import concurrent.futures
 import functools
 import os
 import random
@@ -176,6 +177,51 @@ def crowd():
             player.ask("odds", "479,001,600")
 
 
+def host_of_regulars(stall):
+    host = Player("ann", stall)
+    host.ask("regulars 5", "vera arrives")
+    return host
+
+
+def regulars_are_worth_beating():
+    """Ann buys on her first turn, in 200 rounds against five regulars."""
+    ann, scores = host_of_regulars("rivals"), []
+    for _ in range(200):
+        ann.ask("start", "Your turn")
+        results = ann.ask("buy a", "another round")
+        verdicts = re.findall(r"(\w+) wanted rank (\d), and bought (.).*\n.*\n(.*)\n.* = (\d+)", results)
+        assert len({v[1] for v in verdicts}) == len({v[2] for v in verdicts}) == 6, results
+        for name, _, _, reason, score in verdicts:
+            if name != "ann":
+                assert "but" not in reason, results
+                scores.append(int(score))
+    assert sum(scores) >= 70 * len(scores), sum(scores) / len(scores)
+
+
+def regulars_keep_nobody_waiting():
+    """The regulars at 100 stalls are all left to finish at once, while somebody else plays.
+
+    Takes the best of several tries, which leaves out the machine's other work.
+    """
+    hosts = [host_of_regulars(f"busy{n}") for n in range(100)]
+    bystander, tries = Player("bob", "quiet"), []
+    for _ in range(5):
+        for host in hosts:
+            host.ask("start", "Your turn")
+        began, waits = time.perf_counter(), []
+        for host in hosts:
+            host.socket.sendall(b"buy a\n")
+        with concurrent.futures.ThreadPoolExecutor() as pool:
+            results = pool.submit(lambda: [host.read_through("another round") for host in hosts])
+            while not waits or not results.done():
+                asked = time.perf_counter()
+                bystander.ask("look", "Type `start`")
+                waits.append(time.perf_counter() - asked)
+            results.result()
+        tries.append((time.perf_counter() - began, max(waits)))
+    assert min(total for total, _ in tries) < 5 and min(wait for _, wait in tries) < 0.1, tries
+
+
 def main():
     command = [os.environ["PROGRAM"], "--listen", f"127.0.0.1:{PORT}"]
     server = subprocess.Popen(command, stdout=subprocess.PIPE, text=True)
@@ -184,6 +230,8 @@ def main():
         full_round()
         no_command_is_slow()
         crowd()
+        regulars_are_worth_beating()
+        regulars_keep_nobody_waiting()
         server.terminate()
         assert server.wait(10) == 0
     finally:
