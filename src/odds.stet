@@ -152,13 +152,45 @@ pub type Deductions = [[Bool; melon_count]; melon_count]
 
 // This is much quicker than asking `follows` of each pair.
 pub fn all_that_follows(heard: [Comparison]) -> Deductions {
+  proved require is_possible(heard)
+  claim every greener in 0..melon_count { lists_what_follows(result[greener], heard, greener) }
+
   var known = [[false; melon_count]; melon_count]
   for greener in 0..melon_count {
-    chained = at_least_as_ripe(heard, greener)
-    for riper in 0..melon_count { known[greener][riper] = has(chained, riper) }
+    invariant every done in 0..greener { lists_what_follows(known[done], heard, done) }
+
+    known[greener] = known_riper(heard, greener)
   }
 
   known
+}
+
+pub spec fn lists_what_follows(
+  row: [Bool; melon_count],
+  heard: [Comparison],
+  greener: Melon,
+) -> Bool {
+  row[greener] and every riper in 0..melon_count {
+    row[riper] == implies(heard, Comparison { riper, greener })
+  }
+}
+
+fn known_riper(heard: [Comparison], greener: Melon) -> [Bool; melon_count] {
+  proved require is_possible(heard)
+  claim lists_what_follows(result, heard, greener)
+
+  chained = at_least_as_ripe(heard, greener)
+  var row = [false; melon_count]
+  for riper in 0..melon_count {
+    invariant every done in 0..riper {
+      row[done] == implies(heard, Comparison { riper: done, greener })
+    }
+
+    proof unchained_is_open(heard, chained, Comparison { riper, greener })
+    row[riper] = has(chained, riper)
+  }
+
+  row
 }
 
 // The melon itself, and each that a chain of comparisons shows to be riper.

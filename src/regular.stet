@@ -6,7 +6,7 @@
 import ./command { Move }
 import ./melons { Comparison, Melon, Rank, all_melons, melon_count }
 import ./odds
-import ./round { Round, Seat, Thump }
+import ./round { Round, Seat, Thump, is_news }
 import ./shopper { Shopper, overhearing_price, thump_price }
 import ./verdict
 
@@ -17,11 +17,35 @@ const one_rank = 100
 const thump_handicap = 150
 
 pub fn next_move(round: Round, seat: Seat) -> Move uses nothing {
+  claim is_worthwhile(result, round.shoppers[seat], round.thumps, round.unsold())
+
   choose(round.shoppers[seat], round.thumps, round.unsold())
+}
+
+// The move buys the best melon that's left, or pays for news that the shopper can afford.
+pub spec fn is_worthwhile(move: Move, own: Shopper, thumps: [Thump], unsold: [Melon]) -> Bool {
+  match move {
+    :buy(melon) => is_best(melon, own, unsold)
+    :thump(a, b) =>
+      own.coins >= thump_price and unsold.has(a) and unsold.has(b) and is_news(own, a, b)
+    :overhear(number) => own.coins >= overhearing_price
+      and 1 <= number <= thumps.size
+      and is_news(own, thumps[number - 1].first, thumps[number - 1].second)
+    :odds => false
+  }
+}
+
+spec fn is_best(melon: Melon, own: Shopper, unsold: [Melon]) -> Bool {
+  counts = odds.count(own.heard)
+  unsold.has(melon) and every other in unsold {
+    verdict.total_prize(counts, own.wants, other) <= verdict.total_prize(counts, own.wants, melon)
+  }
 }
 
 // This is only given what the regular may know.
 fn choose(own: Shopper, thumps: [Thump], unsold: [Melon]) -> Move {
+  claim is_worthwhile(result, own, thumps, unsold)
+
   known = odds.all_that_follows(own.heard)
   guesses = all_melons.map(melon => guess(known, melon))
   hopefuls = unsold.filter(melon => guesses[melon].allows(own.wants))
@@ -39,6 +63,8 @@ fn choose(own: Shopper, thumps: [Thump], unsold: [Melon]) -> Move {
 data Question { move: Move, first: Melon, second: Melon }
 
 fn affordable_questions(coins: Int, thumps: [Thump], unsold: [Melon]) -> List<Question> {
+  claim every question in result { can_ask(question, coins, thumps, unsold) }
+
   var questions = List<Question>()
   if coins >= overhearing_price {
     for index, thump in thumps {
@@ -56,6 +82,21 @@ fn affordable_questions(coins: Int, thumps: [Thump], unsold: [Melon]) -> List<Qu
   }
 
   questions
+}
+
+spec fn can_ask(question: Question, coins: Int, thumps: [Thump], unsold: [Melon]) -> Bool {
+  match question.move {
+    :thump(a, b) => coins >= thump_price
+      and unsold.has(a)
+      and unsold.has(b)
+      and question.first == a
+      and question.second == b
+    :overhear(number) => coins >= overhearing_price
+      and 1 <= number <= thumps.size
+      and question.first == thumps[number - 1].first
+      and question.second == thumps[number - 1].second
+    :buy(_) | :odds => false
+  }
 }
 
 fn is_open(known: odds.Deductions, first: Melon, second: Melon) -> Bool {
@@ -87,6 +128,8 @@ fn distance(question: Question, guesses: [Guess], wants: Rank) -> Int {
 }
 
 fn best_buy(own: Shopper, unsold: [Melon]) -> Melon {
+  claim is_best(result, own, unsold)
+
   counts = odds.count(own.heard)
   unsold.max_by(melon => verdict.total_prize(counts, own.wants, melon))
     else panic("there are more melons than shoppers")

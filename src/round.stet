@@ -170,6 +170,8 @@ pub fn Round.thump(edit self, seat: Seat, first: Melon, second: Melon) -> Hearin
     @thumps == old @thumps + [Thump { seat, first, second }] and has_passed_turn(self, seat)
   }
 
+  claim if succeeds and is_news(old @shoppers[seat], first, second) { not result.is_free }
+
   @check_turn(seat)
   if first == second { fail Refusal.same_melon }
   if @is_sold(first) or @is_sold(second) { fail Refusal.sold }
@@ -197,6 +199,11 @@ pub fn Round.overhear(edit self, seat: Seat, number: Int) -> Hearing fails Refus
       and is_fair(old self, self, seat, result, overhearing_price)
   }
 
+  claim if succeeds
+      and is_news(old @shoppers[seat], @thumps[number - 1].first, @thumps[number - 1].second) {
+    not result.is_free
+  }
+
   if not @shoppers[seat].is_shopping() { fail Refusal.not_shopping }
   if not 1 <= number <= @thumps.size { fail Refusal.no_such_thump }
   @listen(seat, @thumps[number - 1], overhearing_price)
@@ -210,6 +217,13 @@ pub proof fn deductions_are_true(round: Round, seat: Seat) {
   }
 
   odds.what_follows_is_true(round.ranking, round.shoppers[seat].heard)
+}
+
+// Whether neither way of comparing two melons follows from what the shopper has heard.
+pub spec fn is_news(shopper: Shopper, a: Melon, b: Melon) -> Bool {
+  a != b
+    and not odds.implies(shopper.heard, Comparison { riper: a, greener: b })
+    and not odds.implies(shopper.heard, Comparison { riper: b, greener: a })
 }
 
 spec fn can_afford(shopper: Shopper, comparison: Comparison, price: Int) -> Bool {

@@ -14,6 +14,7 @@ const turn_seconds = 90
 const max_missed_turns = 3
 const max_outbox_size = 64 << 10  // A client that falls further behind than this is disconnected.
 const hint = "Type `start` when everyone's here. You can play alone. For rivals, type `regulars N`."
+const time_limit_notice = "A turn may take {turn_seconds} seconds."
 const cut_off_notice = "You fell too far behind. Goodbye.\n"
 
 // What a visitor has yet to be sent. If `is_last` is set, their connection ends after that.
@@ -32,6 +33,10 @@ pub type Stall {
 }
   claim @regular_count <= @visitors.size
 
+  // The next round has room for everyone, and a regular never takes a person's place.
+  claim @round is not none or @visitors.size <= max_people
+  claim every pub method except [join, leave] { has_same_people(old self, self) }
+
   // A name picks out one visitor, and their seat is the one that was dealt to that name.
   claim every i, a in @visitors {
     every j, b in @visitors { i == j or a.name != b.name }
@@ -49,6 +54,11 @@ pub type Stall {
   claim every pub method {
     if keeps_moving(old self) { keeps_moving(self) }
   }
+
+spec fn has_same_people(before: Stall, after: Stall) -> Bool {
+  after.people_count() == before.people_count()
+    and every at in 0..before.people_count() { after.visitors[at].name == before.visitors[at].name }
+}
 
 // Whoever keeps another person waiting is on the clock, and has only so many turns left to miss.
 spec fn keeps_moving(stall: Stall) -> Bool {
@@ -93,22 +103,40 @@ pub fn Stall.join(edit self, name: Name) fails TurnedAway {
     == ((old self).people_count() < max_people
       and every other in old @visitors { other.name != name })
 
+  // Only regulars make room, and only between rounds.
+  claim if succeeds {
+    @people_count() == (old self).people_count() + 1
+      and @regular_count
+        == if @round is none {
+          min(old @regular_count, max_people - @people_count())
+        } else {
+          old @regular_count
+        }
+  }
+
   // Taking the name of a shopper who has gone doesn't give you their seat.
   claim if succeeds { @visitor(name).seat is none }
   claim @round == old @round
   claim old @turn_deadline is none or @turn_deadline == old @turn_deadline
+  claim if succeeds { has_started_clock(admitted(old self, name), self) } else { self == old self }
 
   if @visitors.any(visitor => visitor.name == name) { fail TurnedAway.name_taken }
   if @people_count() >= max_people { fail TurnedAway.stall_full }
+
+  @admit(name)
+  if @round is not none and @turn_deadline is none {
+    @restart_clock()
+    @announce_time_limit()
+  }
+}
+
+fn Stall.admit(edit self, name: Name) {
+  proved require @people_count() < max_people and every other in @visitors { other.name != name }
 
   @announce("{name} arrives.")
   if @round is none { @make_room(@people_count() + 1) }
   @visitors.insert(@people_count(), Visitor { name })
   @tell(name, @look(name))
-  if @round is not none and @turn_deadline is none {
-    @restart_clock()
-    @announce_time_limit()
-  }
 }
 
 pub fn Stall.leave(edit self, name: Str) {
@@ -150,6 +178,7 @@ pub fn Stall.act(edit self, name: Str, action: Action) {
   claim before Round.buy(_, seat, melon) { own_seat == seat and action == :play(:buy(melon)) }
 
   claim leaves_others_alone(old self, self, name)
+  claim if action is :start and old @round is none { has_started_round(old self, self) }
 
   // `look` and `odds` are answered from the asker's own seat.
   claim if action is :play(:odds) and own_seat is some(seat) and old @round is some(round) {
@@ -208,25 +237,48 @@ fn Stall.set_regulars(edit self, name: Str, count: RegularCount) {
 }
 
 fn Stall.call_regulars(edit self, count: Size) {
-  free_names = regular_names.filter(name => not @names().has(name))
-  newcomers = free_names[..count]
-  @announce(newcomers.map(name => "{name} arrives.").join("\n"))
+  proved require @visitors.size + count <= max_people
+  spec called = newcomers((old self).names(), count)
+  claim @regular_count == old @regular_count + count
+    and @visitors.size == old @visitors.size + count
+  claim every at, was in old @visitors { is_told(was, @visitors[at], view.arrivals(called)) }
+  claim every at in old @visitors.size..@visitors.size {
+    @visitors[at] == new_regular(called[at - old @visitors.size])
+  }
 
-  // A regular has no connection, so its outbox is closed from the start.
-  @visitors.append(newcomers.map(name => Visitor { name, outbox: Outbox { is_last: true } }))
+  names = newcomers(@names(), count)
+  @announce(view.arrivals(names))
+  @visitors.append(names.map(new_regular))
   @regular_count += count
 }
 
+fn newcomers(taken: [Text], count: Size) -> List<Name> {
+  claim result.size == count and every name in result { not taken.has(name) }
+  claim every j in 0..count {
+    every i in 0..j { result[i] != result[j] }
+  }
+
+  copy regular_names.filter(name => not taken.has(name))[..count]
+}
+
+// A regular has no connection, so its outbox is closed from the start.
+fn new_regular(name: Name) -> Visitor { Visitor { name, outbox: Outbox { is_last: true } } }
+
 // The newest leave first.
 fn Stall.dismiss_regulars(edit self, count: Size) {
-  leavers = @names().last_items(count).reversed()
+  claim has_dismissed(old self, self, count)
+
+  notice = view.departures(@names(), count)
   @regular_count -= count
   @visitors.truncate(@visitors.size - count)
-  @announce(leavers.map(name => "{name} leaves.").join("\n"))
+  @announce(notice)
 }
 
 // Keeps only as many regulars as could play a round with this many people.
 fn Stall.make_room(edit self, people: Size) {
+  spec too_many = people + old @regular_count - max_people
+  claim if too_many > 0 { has_dismissed(old self, self, too_many) } else { self == old self }
+
   excess = people + @regular_count - max_people
   if excess > 0 { @dismiss_regulars(excess) }
 }
@@ -242,18 +294,37 @@ fn Stall.look(self, name: Str) -> Text {
 }
 
 fn Stall.start_round(edit self) {
-  claim @round is not none and keeps_moving(self)
+  claim keeps_moving(self) and has_started_round(old self, self)
+
+  // Everyone is dealt in, whether a person or a regular.
+  claim @visitors.size == old @visitors.size and @regular_count == old @regular_count
+  claim every at, was in old @visitors {
+    @visitors[at].name == was.name and @visitors[at].seat is not none
+  }
 
   round = deal(@names())
-  @announce(view.opening(round.shoppers.map(shopper => shopper.name)))
   proof each_is_dealt_in_once(self, round.shoppers)
-  seat_everyone(edit @visitors, round.shoppers)
-  prove is_attended(round, @visitors)
-  @round = round
-  if @has_company() { @announce_time_limit() }
+  @deal_in(round)
   prove @round is some(dealt) and is_attended(dealt, @visitors)
   @begin_turn()
 }
+
+fn Stall.deal_in(edit self, take round: Round) {
+  claim @round == old round and @visitors.size == old @visitors.size
+  claim every at, was in old @visitors {
+    @visitors[at].name == was.name
+      and @visitors[at].missed_turns == 0
+      and @visitors[at].seat is not none
+      and @visitors[at].seat == (old round).shoppers.find_where(shopper => shopper.name == was.name)
+  }
+
+  @announce(view.opening(order_of_play(round)))
+  seat_everyone(edit @visitors, round.shoppers)
+  @round = round
+  if @has_company() { @announce_time_limit() }
+}
+
+fn order_of_play(round: Round) -> List<Text> { round.shoppers.map(shopper => shopper.name) }
 
 fn seat_everyone(edit visitors: [Visitor], shoppers: [Shopper]) {
   claim every at, was in old visitors { is_seated(was, visitors[at], shoppers) }
@@ -269,6 +340,7 @@ fn seat_everyone(edit visitors: [Visitor], shoppers: [Shopper]) {
 
 fn Stall.play(edit self, name: Str, move: Move) fails Refusal {
   claim leaves_others_alone(old self, self, name)
+  claim has_same_people(old self, self)
   claim if keeps_moving(old self) { keeps_moving(self) }
 
   seat = @visitor(name).seat else fail Refusal.not_shopping
@@ -300,7 +372,7 @@ fn Stall.play(edit self, name: Str, move: Move) fails Refusal {
 }
 
 fn Stall.send_home(edit self, seat: Seat) {
-  claim @people_count() == (old self).people_count()
+  claim has_same_people(old self, self)
   claim old @round is some(was)
     and if was.turn != seat {
       @visitors == old @visitors and @turn_deadline == old @turn_deadline
@@ -316,7 +388,7 @@ fn Stall.send_home(edit self, seat: Seat) {
 // Ends the round instead, if nobody is left to take a turn.
 fn Stall.begin_turn(edit self) {
   claim if (old self).current_round().turn is none { @round is none } else { @round == old @round }
-  claim has_begun_turn(old self, self)
+  claim has_begun_turn(old self, self) and has_same_people(old self, self)
 
   round = @current_round()
   mover = round.turn else return @end_round()
@@ -332,10 +404,14 @@ fn Stall.restart_clock(edit self) {
 
 fn Stall.has_company(self) -> Bool { @people_count() > 1 }
 
-fn Stall.announce_time_limit(edit self) { @announce("A turn may take {turn_seconds} seconds.") }
+fn Stall.announce_time_limit(edit self) { @announce(time_limit_notice) }
 
 // The regular whose turn it is.
 pub fn Stall.regular_to_move(self) -> Text? {
+  claim (result is not none)
+    == (@round is some(playing)
+      and any at in @people_count()..@visitors.size { has_turn(playing, @visitors[at].name) })
+
   round = try @round
   name = round.shoppers[try round.turn].name
   if @is_regular(name) { name } else { none }
@@ -343,9 +419,46 @@ pub fn Stall.regular_to_move(self) -> Text? {
 
 // If it's a regular's turn, this makes one move for it, in the same way as for a person.
 pub fn Stall.move_regular(edit self) {
+  // It's the move that the regular chose from its own seat.
+  claim before Stall.act(_, name, action) {
+    (old self).regular_to_move() == name
+      and old @round is some(round)
+      and round.turn is some(seat)
+      and action == :play(regular.next_move(round, seat))
+  }
+
+  // Each move costs the regular coins or ends its shopping, so it can't hold up the round.
+  claim if keeps_moving(old self) and (old self).regular_to_move() is not none {
+    has_got_on(old self, self)
+  }
+
   name = @regular_to_move() else return
   seat = @current_round().turn else panic("it's this regular's turn")
-  @act(name, :play(regular.next_move(@current_round(), seat)))
+  move = regular.next_move(@current_round(), seat)
+  prove if keeps_moving(self) { @visitor(name).seat == seat }
+  @act(name, :play(move))
+  prove if keeps_moving(old self) and move is :buy(_) { has_got_on(old self, self) } by {
+    unfold Stall.act
+    unfold Stall.play
+  }
+
+  prove if keeps_moving(old self) and move is :thump(_, _) { has_got_on(old self, self) } by {
+    unfold Stall.act
+    unfold Stall.play
+  }
+
+  prove if keeps_moving(old self) and move is :overhear(_) { has_got_on(old self, self) } by {
+    unfold Stall.act
+    unfold Stall.play
+  }
+}
+
+spec fn has_got_on(before: Stall, after: Stall) -> Bool {
+  was = before.round else return false
+  seat = was.turn else return false
+  now = after.round else return true
+  mover = now.shoppers.get(seat) else return false
+  mover.coins < was.shoppers[seat].coins or not mover.is_shopping()
 }
 
 // A regular never misses a turn, however late the server is.
@@ -383,6 +496,7 @@ pub fn Stall.end_overdue_turn(edit self, now: MonotonicTime) {
 }
 
 fn Stall.end_round(edit self) {
+  claim @round is none and @turn_deadline is none and has_same_people(old self, self)
   claim before view.results(ranking, shoppers) {
     old @round is some(round) and shoppers == round.shoppers and round.revealed_ranking() == ranking
   }
@@ -390,10 +504,10 @@ fn Stall.end_round(edit self) {
   ranking = @current_round().revealed_ranking() else panic("somebody is still shopping")
   @announce(view.results(ranking, @current_round().shoppers))
   @announce("Type `start` for another round.")
+  @make_room(@people_count())
   @round = none
   @turn_deadline = none
   for edit visitor in @visitors { visitor.seat = none }
-  @make_room(@people_count())
 }
 
 fn Stall.current_round(self) -> edit Round { @round else panic("seats end with their round") }

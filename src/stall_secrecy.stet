@@ -55,11 +55,48 @@ pub fn join_at_both(edit a: Stall, edit b: Stall, viewer: Str, name: Name) {
   proved require know_alike(a, b, viewer) and told_alike(a, b, viewer)
   claim told_alike(a, b, viewer)
 
+  if a.people_count() < max_people and not a.visitors.any(visitor => visitor.name == name) {
+    var one = copy a, other = copy b
+    admit_at_both(edit one, edit other, viewer, name)
+  }
+
   a.join(name) catch _ {}
   b.join(name) catch _ {}
+}
+
+// This takes `admit` a step at a time, so that the proof can speak of each stage.
+fn admit_at_both(edit a: Stall, edit b: Stall, viewer: Str, name: Name) {
+  proved require know_alike(a, b, viewer) and told_alike(a, b, viewer)
+  proved require a.people_count() < max_people and every other in a.visitors { other.name != name }
+  claim told_alike(a, b, viewer)
+  claim a == admitted(old a, name) and b == admitted(old b, name)
+
+  whole = (admitted(a, name), admitted(b, name))
+  a.announce("{name} arrives.")
+  b.announce("{name} arrives.")
+  prove told_alike(a, b, viewer)
+  prove a.names() == b.names()
+  if a.round is none {
+    a.make_room(a.people_count() + 1)
+    b.make_room(b.people_count() + 1)
+  }
+
+  prove told_alike(a, b, viewer)
+  a.visitors.insert(a.people_count(), Visitor { name })
+  b.visitors.insert(b.people_count(), Visitor { name })
+  prove told_alike(a, b, viewer)
+  prove a.names() == b.names()
+  proof same_place(a, b, viewer, name)
   proof if a.round is some(one) and b.round is some(other) { same_look(one, other, none) }
-  prove a.visitors.size == b.visitors.size by { unfold Stall.join }
-  prove (a.turn_deadline is none) == (b.turn_deadline is none) by { unfold Stall.join }
+  (here, there) = (a.look(name), b.look(name))
+
+  // This step spares the prover a long search.
+  prove here == there
+  a.tell(name, here)
+  b.tell(name, there)
+
+  // These are the steps that `admit` takes.
+  prove a == whole.0 and b == whole.1
 }
 
 pub fn leave_both(edit a: Stall, edit b: Stall, viewer: Str, name: Str) {
@@ -85,7 +122,8 @@ pub fn run_clock_at_both(edit a: Stall, edit b: Stall, viewer: Str, now: Monoton
   b.end_overdue_turn(now)
 }
 
-// This has a case for each action, so that a new one can't be left out.
+// This has a case for each action, so that a new one can't be left out. The name may be a
+// regular's, so it also covers `move_regular`, which only calls `act`.
 pub fn act_at_both(edit a: Stall, edit b: Stall, viewer: Str, name: Str, action: Action) {
   proved require know_alike(a, b, viewer) and told_alike(a, b, viewer)
   claim has_kept_secrets(old a, a, b, viewer)
@@ -105,20 +143,52 @@ fn start_at_both(edit a: Stall, edit b: Stall, viewer: Str, name: Str) {
   proved require know_alike(a, b, viewer) and told_alike(a, b, viewer)
   claim has_kept_secrets(old a, a, b, viewer)
 
+  var one = copy a, other = copy b
   a.act(name, :start)
   b.act(name, :start)
-  proof if know_alike(a, b, viewer) and a.round is some(one) and b.round is some(other) {
-    prove one.shoppers.map(shopper => shopper.name) == other.shoppers.map(shopper => shopper.name)
-    prove every at in 0..a.visitors.size { a.visitors[at].seat == b.visitors[at].seat } by {
-      unfold Stall.act
-      unfold Stall.start_round
-    }
 
-    prove told_alike(a, b, viewer) by {
-      unfold Stall.act
-      unfold Stall.start_round
-    }
+  // This step spares the prover a long search.
+  prove if one.round is not none { told_alike(a, b, viewer) } by { unfold Stall.act }
+  if one.round is none and a.round is some(x) and b.round is some(y) {
+    deal_in_at_both(edit one, edit other, viewer, x, y)
+
+    // So do these.
+    prove has_begun_turn(one, a) and has_begun_turn(other, b)
+    prove one.round == a.round and other.round == b.round
+    prove if know_alike(a, b, viewer) { know_alike(one, other, viewer) }
+    prove if know_alike(a, b, viewer) { told_alike(one, other, viewer) }
+    prove if know_alike(a, b, viewer) { told_alike(a, b, viewer) }
   }
+}
+
+// This takes `deal_in` a step at a time, so that the proof can speak of each stage.
+fn deal_in_at_both(edit a: Stall, edit b: Stall, viewer: Str, one: Round, other: Round) {
+  proved require told_alike(a, b, viewer)
+  claim if know_alike(a, b, viewer) { told_alike(a, b, viewer) }
+  claim a == with_round(old a, one) and b == with_round(old b, other)
+
+  whole = (with_round(a, one), with_round(b, other))
+  spec are_alike = look_alike(one, other)
+  prove if are_alike { order_of_play(one) == order_of_play(other) }
+  a.announce(view.opening(order_of_play(one)))
+  b.announce(view.opening(order_of_play(other)))
+  prove if are_alike { told_alike(a, b, viewer) }
+  seat_everyone(edit a.visitors, one.shoppers)
+  seat_everyone(edit b.visitors, other.shoppers)
+  a.round = one
+  b.round = other
+  prove if are_alike {
+    every at in 0..a.visitors.size { a.visitors[at].seat == b.visitors[at].seat }
+  }
+
+  prove if know_alike(a, b, viewer) { told_alike(a, b, viewer) }
+  spec (seated_a, seated_b) = (a, b)
+  if a.has_company() { a.announce_time_limit() }
+  if b.has_company() { b.announce_time_limit() }
+  prove know_alike(a, b, viewer) == know_alike(seated_a, seated_b, viewer)
+
+  // These are the steps that `deal_in` takes.
+  prove a == whole.0 and b == whole.1
 }
 
 fn look_at_both(edit a: Stall, edit b: Stall, viewer: Str, name: Str) {
@@ -143,8 +213,14 @@ fn set_regulars_at_both(edit a: Stall, edit b: Stall, viewer: Str, name: Str, co
   proved require know_alike(a, b, viewer) and told_alike(a, b, viewer)
   claim told_alike(a, b, viewer)
 
+  proof same_place(a, b, viewer, name)
+  prove a.names() == b.names()
   a.act(name, :regulars(count))
   b.act(name, :regulars(count))
+  prove told_alike(a, b, viewer) by {
+    unfold Stall.act
+    unfold Stall.set_regulars
+  }
 }
 
 fn count_odds_at_both(edit a: Stall, edit b: Stall, viewer: Str, name: Str) {
@@ -262,6 +338,14 @@ fn buy_at_both(edit a: Stall, edit b: Stall, viewer: Str, name: Str, melon: Melo
     unfold Stall.act
     unfold Stall.play
   }
+}
+
+// A regular's move doesn't depend on the ranking, or on anyone else's wish or answers.
+pub proof fn regulars_never_cheat(a: Round, b: Round, seat: Seat) {
+  require look_alike(a, b), seat < a.shoppers.size, a.shoppers[seat] == b.shoppers[seat]
+  claim regular.next_move(a, seat) == regular.next_move(b, seat)
+
+  same_unsold(a, b)
 }
 
 proof fn same_place(a: Stall, b: Stall, viewer: Str, name: Str) {

@@ -1,4 +1,5 @@
 // Puts a round into words. A seat of none stands for somebody who's only watching.
+import ./command { Name }
 import ./melons { Melon, Rank, Ranking, all_melons, letter }
 import ./odds { Odds }
 import ./round { Hearing, Round, Seat, Thump }
@@ -14,6 +15,13 @@ fn wish(shopper: Shopper) -> Text {
 // The names after the people's are the regulars'.
 pub fn roll_call(names: [Text], people: Size) -> Text {
   (names[..people] + names[people..].map(name => "{name} (regular)")).join(", ")
+}
+
+pub fn arrivals(names: [Name]) -> Text { names.map(name => "{name} arrives.").join("\n") }
+
+// The last `count` of the names leave, the last of all first.
+pub fn departures(names: [Text], count: Size) -> Text {
+  names.last_items(count).reversed().map(name => "{name} leaves.").join("\n")
 }
 
 pub fn opening(order: [Text]) -> Text {
