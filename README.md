@@ -10,6 +10,7 @@ Each player connects with a line-by-line client, such as `nc 127.0.0.1 9000`, an
 | Command | What it does |
 |-|-|
 | `join NAME`, or `join NAME STALL` | Walks up to the stall called `market`, or to one that you and your friends name. |
+| `regulars N` | Between rounds, sets how many *regulars* the stall has, from 0 to 5. They're shoppers whom the server plays. |
 | `start` | Begins a round with everyone at the stall. Each gets 30 coins. |
 | `thump A B` | Tells you which sounds deeper, for 2 coins and your turn. The others see only the pair, and a number for it. |
 | `overhear N` | Tells you the answer to any earlier thump, for 1 coin. It needn't be your turn. |
@@ -18,7 +19,9 @@ Each player connects with a line-by-line client, such as `nc 127.0.0.1 9000`, an
 | `odds` | Counts the rankings that fit what you've heard, and gives each melon's chance and *worth*, which is its average prize over those rankings. |
 | `help`, `quit` | Lists the commands, or leaves. |
 
-A comparison that follows from what you've heard costs neither coins nor your turn. Unless you're alone at the stall, a turn passes after 90 seconds, and your third missed turn puts you out of the round.
+A comparison that follows from what you've heard costs neither coins nor your turn. Unless you're the only person at the stall, a turn passes after 90 seconds, and your third missed turn puts you out of the round.
+
+Regulars play by the same rules as you, know only what you would in their place, and move at once. Five of them average about 84 points each, and fewer do worse, with less to overhear. A round has room for six shoppers, so regulars leave between rounds when people need their places.
 
 You score 100 for your exact rank, or 30 if you're one off, plus the coins that you have left. When everyone's done, the melons are cut open:
 
@@ -52,8 +55,16 @@ These hold for every call that returns. They cover a round and the stall where i
 **The stall**
 - The only move that's made for a player is the one they gave, from their own seat. No command of theirs, nor their joining or leaving, spends another's coins, buys for them, or ends their turn or their shopping. Joining under a departed shopper's name doesn't give you their seat.
 - Your odds, the answers in your `look` and your verdict are worked out from what you heard. Putting those into words is only tested.
-- Until a round ends, all that you're told depends only on your own wish and answers, and on what's public: who's there, the order of play, whose turn it is, who has run out of time, the thumped pairs, and each shopper's coins and purchase. That covers starting, joining, leaving, missed turns and every move and refusal at the stall. The results are only made once nobody is shopping. This says nothing of how long a reply takes, or of what you can infer from what's public (see NOTES.md).
-- Everyone who's still shopping is at the stall, and has missed fewer than three turns. During a round the clock runs whenever two or more people are there. Ending an overdue turn passes it on, and counts it as missed.
+- Until a round ends, all that you're told depends only on your own wish and answers, and on what's public: who's there, which of them are regulars, the order of play, whose turn it is, who has run out of time, the thumped pairs, and each shopper's coins and purchase. That covers starting, joining, leaving, calling regulars, missed turns and every move and refusal at the stall. The results are only made once nobody is shopping. This says nothing of how long a reply takes, or of what you can infer from what's public (see NOTES.md).
+- Everyone who's still shopping is at the stall, and has missed fewer than three turns. During a round the clock runs whenever two or more people are there. Ending a person's overdue turn passes it on, and counts it as missed.
+
+**The regulars**
+
+A regular's move goes through the same code as a person's, so all of the above holds with regulars in the round, and for them too.
+- The move that's made for a regular depends only on its own wish and answers, and on what's public. They use no dice.
+- Each of its moves either pays for news or buys an unsold melon that's worth the most by what it has heard, so its coins limit how many it makes. The clock never ends its turn.
+- Apart from the limit on arrivals, joining succeeds exactly when the stall has fewer than six people and the name is free. A newcomer sends away just enough regulars to make six, and none during a round.
+- Between rounds there are at most six people and regulars, and `start` deals all of them in. No move, `start` or `regulars N` removes a person.
 
 ## What's only tested
 - Reading what players type, and the wording and layout of what they're shown, including that each paid thump and overhearing is announced.
@@ -62,6 +73,9 @@ These hold for every call that returns. They cover a round and the stall where i
 - That a connection reaches its own stall, and is sent what the stall tells it.
 - That others can't cut you off by flooding you with news, and that no command holds up the other stalls for long.
 - That the server ends a turn after 90 seconds, that a free thump doesn't buy time, and that a round of silent shoppers ends by itself.
+- That the server takes a regular's turn within a second, and gives the results within five once no person is shopping, without holding up other stalls. It's tested with 100 stalls of five regulars finishing at once.
+- That regulars both thump and overhear, and that five average at least 70.
+- How many regulars `regulars N` leaves, their names, the order in which they leave, how many leave after the results, and that a change counts as an arrival.
 - Winners and ties, that each player is as likely to go first, dropped connections and shutdown.
 
-The rules are in src/round.stet, the counting in src/odds.stet, the verdicts in src/verdict.stet and the proof of secrecy in src/stall_secrecy.stet. test/play.py plays a six-shopper round against the built server, recounts the odds by itself, and times the commands.
+The rules are in src/round.stet, the counting in src/odds.stet, the verdicts in src/verdict.stet, the regulars' choices in src/regular.stet and the proof of secrecy in src/stall_secrecy.stet. test/play.py plays a six-shopper round against the built server, recounts the odds by itself, times the commands, and plays 200 rounds against regulars.
