@@ -156,11 +156,7 @@ pub fn all_that_follows(heard: [Comparison]) -> Deductions {
   claim every greener in 0..melon_count { lists_what_follows(result[greener], heard, greener) }
 
   var known = [[false; melon_count]; melon_count]
-  for greener in 0..melon_count {
-    invariant every done in 0..greener { lists_what_follows(known[done], heard, done) }
-
-    known[greener] = known_riper(heard, greener)
-  }
+  for greener in 0..melon_count { known[greener] = known_riper(heard, greener) }
 
   known
 }
@@ -182,10 +178,6 @@ fn known_riper(heard: [Comparison], greener: Melon) -> [Bool; melon_count] {
   chained = at_least_as_ripe(heard, greener)
   var row = [false; melon_count]
   for riper in 0..melon_count {
-    invariant every done in 0..riper {
-      row[done] == implies(heard, Comparison { riper: done, greener })
-    }
-
     proof unchained_is_open(heard, chained, Comparison { riper, greener })
     row[riper] = has(chained, riper)
   }

@@ -446,11 +446,6 @@ pub fn Stall.move_regular(edit self) {
     unfold Stall.act
     unfold Stall.play
   }
-
-  prove if keeps_moving(old self) and move is :overhear(_) { has_got_on(old self, self) } by {
-    unfold Stall.act
-    unfold Stall.play
-  }
 }
 
 spec fn has_got_on(before: Stall, after: Stall) -> Bool {

@@ -75,7 +75,6 @@ fn admit_at_both(edit a: Stall, edit b: Stall, viewer: Str, name: Name) {
   a.announce("{name} arrives.")
   b.announce("{name} arrives.")
   prove told_alike(a, b, viewer)
-  prove a.names() == b.names()
   if a.round is none {
     a.make_room(a.people_count() + 1)
     b.make_room(b.people_count() + 1)
@@ -156,8 +155,6 @@ fn start_at_both(edit a: Stall, edit b: Stall, viewer: Str, name: Str) {
     prove has_begun_turn(one, a) and has_begun_turn(other, b)
     prove one.round == a.round and other.round == b.round
     prove if know_alike(a, b, viewer) { know_alike(one, other, viewer) }
-    prove if know_alike(a, b, viewer) { told_alike(one, other, viewer) }
-    prove if know_alike(a, b, viewer) { told_alike(a, b, viewer) }
   }
 }
 
@@ -181,11 +178,8 @@ fn deal_in_at_both(edit a: Stall, edit b: Stall, viewer: Str, one: Round, other:
     every at in 0..a.visitors.size { a.visitors[at].seat == b.visitors[at].seat }
   }
 
-  prove if know_alike(a, b, viewer) { told_alike(a, b, viewer) }
-  spec (seated_a, seated_b) = (a, b)
   if a.has_company() { a.announce_time_limit() }
   if b.has_company() { b.announce_time_limit() }
-  prove know_alike(a, b, viewer) == know_alike(seated_a, seated_b, viewer)
 
   // These are the steps that `deal_in` takes.
   prove a == whole.0 and b == whole.1
@@ -217,10 +211,6 @@ fn set_regulars_at_both(edit a: Stall, edit b: Stall, viewer: Str, name: Str, co
   prove a.names() == b.names()
   a.act(name, :regulars(count))
   b.act(name, :regulars(count))
-  prove told_alike(a, b, viewer) by {
-    unfold Stall.act
-    unfold Stall.set_regulars
-  }
 }
 
 fn count_odds_at_both(edit a: Stall, edit b: Stall, viewer: Str, name: Str) {
@@ -334,10 +324,6 @@ fn buy_at_both(edit a: Stall, edit b: Stall, viewer: Str, name: Str, melon: Melo
   proof same_place(a, b, viewer, name)
   a.act(name, :play(:buy(melon)))
   b.act(name, :play(:buy(melon)))
-  prove has_kept_secrets(old a, a, b, viewer) by {
-    unfold Stall.act
-    unfold Stall.play
-  }
 }
 
 // A regular's move doesn't depend on the ranking, or on anyone else's wish or answers.
