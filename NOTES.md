@@ -2,6 +2,7 @@
 
 ## Open questions about the spec
 - Rule 10 meets two other rules of the ticket. Nobody can join under a regular's name, and changing the number of regulars uses up the stall's arrivals, which can make a newcomer wait. We keep both, and take rule 10 to be about seats.
+- Should regulars be harder to read? They use no dice, so somebody who studies their choice of pairs can guess at their answers and wishes. We take that to be like inferring from a rival's paying, and so part of the game.
 
 ## Rules that must always hold
 1. Every thump that I hear, or overhear, agrees with one ranking, which never changes during the round.
