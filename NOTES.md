@@ -1,8 +1,8 @@
 # Notes
 
 ## Open questions about the spec
-- Rule 10 meets two other rules of the ticket. Nobody can join under a regular's name, and changing the number of regulars uses up the stall's arrivals, which can make a newcomer wait. We keep both, and take rule 10 to be about seats.
-- Should regulars be harder to read? They use no dice, so somebody who studies their choice of pairs can guess at their answers and wishes. We take that to be like inferring from a rival's paying, and so part of the game.
+- The ticket prices a list at "a coin for each", but rule 3 forbids charging for what already follows, even from earlier in the same list. We keep rule 3, and announce only the thumps that were paid for, as if they'd been overheard one by one. Should the free ones be announced too? With the coins on show, that would tell rivals more about the answers.
+- Should a shopper with 2 coins get a list of three, if the third would turn out to follow from the first two? We refuse it either way. Otherwise a refusal, which costs nothing, would give away something about the answers, against rules 2 and 4.
 
 ## Rules that must always hold
 1. Every thump that I hear, or overhear, agrees with one ranking, which never changes during the round.
@@ -12,9 +12,11 @@
 5. No other shopper wants my rank, and no melon is sold twice.
 6. My purchase is judged wise by what I had heard, and never by how it turned out.
 7. Nobody takes my turn, and a shopper who vanishes or falls silent can't hold up the round for good.
-8. A regular never cheats. What it does depends only on its own wish, what it has heard, what every player can see, and any dice of its own. It never uses the ranking, another's wish or another's answers, even another regular's.
+8. A regular never cheats. What it does depends only on its own wish, what it has heard, and what every player can see. It never uses the ranking, another's wish or another's answers, even another regular's.
 9. Every rule that holds for a person's round holds with regulars in it, for them as well.
-10. A regular never keeps a person out of a stall or a round, and never holds up a round.
+10. A regular never keeps a person out of a seat at a stall or in a round, and never holds up a round.
+11. A refused `overhear` list changes nothing, and nobody else is told of it.
+12. `overhear N` with one number is answered as it was before there were lists.
 
 ## Other rules
 - Nothing is saved, and there are no accounts. Scores don't carry over between rounds.
@@ -27,11 +29,14 @@
 - When people and regulars are more than six, regulars leave until there are six: at once between rounds, or else just after the results. They don't come back unasked.
 - Regulars aren't company for the clock. When the last person leaves, the stall closes, with its regulars and any round.
 - A regular moves within a second of its turn coming, and never misses one. Once no person is shopping, the results come within five seconds. Regulars don't make players at other stalls wait noticeably.
-- A regular thumps and overhears, and buys an unsold melon that's worth the most by what it has heard. Five in a round average at least 70 points each.
+- A regular thumps and overhears, and buys an unsold melon that's worth the most by what it has heard. Five in a round average at least 70 points each. They use no dice, and reading their moves is part of the game.
 - `help` gives the `regulars` command, and so does the hint that `join` and `look` show between rounds.
 - The order of play is drawn afresh for each round.
 - A shopper who disconnects, or is put out, before buying scores nothing and can't return to that round. One who has bought keeps their score.
 - Everyone sees who pays to overhear which thump, and each shopper's coins until they buy or go home. A free comparison isn't announced or numbered. What you can infer from a rival's paying is part of the game, so rule 4 is about what the server says.
+- An `overhear` list is heard in the order typed. A thump in it is free if it follows from what the shopper has heard by then, as a repeat does.
+- A list is refused whole if it has over ten numbers, if anything in it isn't a thump's number, or unless the shopper has a coin for each different pair in it that they can't yet work out.
+- A list gets one announcement, of the thumps that were paid for, or none if all were free. The shopper then gets a line for every number typed, and the bill.
 - A shopper can see their odds at any time, for nothing. They use only what that shopper heard, and not what could be guessed from the others' moves.
 - A sold melon can't be thumped, but its earlier thumps can be overheard. Its rank stays secret until the end, and it still counts in the odds.
 - Chances and worths are shown rounded down. Verdicts use the exact numbers.
