@@ -48,7 +48,7 @@ pub type Round {
   }
 
   // Nobody pays or hears anything, except by a thump or an overhearing.
-  claim every pub method except [thump, overhear] {
+  claim every pub method except [thump, overhear, overhear_list] {
     every seat, was in old @shoppers {
       @shoppers[seat].coins == was.coins and @shoppers[seat].heard == was.heard
     }
@@ -76,6 +76,9 @@ pub table Refusal | advice: Str {
 }
 
 pub data Hearing { comparison: Comparison, is_free: Bool }
+
+// What came of one number in a list of thumps.
+pub data Overheard { number: Int, hearing: Hearing }
 
 // Takes each shopper's name and wanted rank, in the order of play.
 pub fn Round.new(ranking: Ranking, wishes: [(Text, Rank)]) -> Round {
@@ -207,6 +210,45 @@ pub fn Round.overhear(edit self, seat: Seat, number: Int) -> Hearing fails Refus
   if not @shoppers[seat].is_shopping() { fail Refusal.not_shopping }
   if not 1 <= number <= @thumps.size { fail Refusal.no_such_thump }
   @listen(seat, @thumps[number - 1], overhearing_price)
+}
+
+// Overhears each thump in turn, or else none. One that follows from those before it is free.
+pub fn Round.overhear_list(edit self, seat: Seat, numbers: [Int]) -> List<Overheard> fails Refusal {
+  require seat < @shoppers.size
+
+  @check_list(seat, numbers)
+  var overheard = List<Overheard>()
+  for number in numbers {
+    overheard.push(Overheard { number, hearing: @overhear(seat, number) })
+  }
+
+  overheard
+}
+
+// This can't go by the real bill, which depends on the answers. A refusal would then give
+// something away for nothing.
+fn Round.check_list(self, seat: Seat, numbers: [Int]) fails Refusal {
+  own = @shoppers[seat]
+  if not own.is_shopping() { fail Refusal.not_shopping }
+  if not numbers.all(number => 1 <= number <= @thumps.size) { fail Refusal.no_such_thump }
+
+  asked = numbers.map(number => @thumps[number - 1])
+  if own.coins < overhearing_price * count_open_pairs(own, asked) { fail Refusal.too_poor }
+}
+
+// How many different pairs of melons there are that the shopper can't yet compare.
+fn count_open_pairs(own: Shopper, asked: [Thump]) -> Int {
+  var count = 0
+  for at, thump in asked {
+    is_repeat = asked[..at].any(earlier => is_same_pair(earlier, thump))
+    if not is_repeat and own.deduce(thump.first, thump.second) is none { count += 1 }
+  }
+
+  count
+}
+
+fn is_same_pair(a: Thump, b: Thump) -> Bool {
+  (a.first, a.second) == (b.first, b.second) or (a.first, a.second) == (b.second, b.first)
 }
 
 // Whatever a shopper could work out is true, so a free answer gives nothing away.

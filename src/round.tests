@@ -1,4 +1,5 @@
 import clock { FakeRandom }
+import random
 
 const ann = 0
 const bob = 1
@@ -150,4 +151,87 @@ test "a comparison is free exactly when a chain of earlier ones gives it" (steps
     is_free = round.shoppers[seat].coins == before.shoppers[seat].coins
     expect is_free == has_chain(before.shoppers[seat].heard, riper, greener)
   }
+}
+
+// Bob thumps the pairs, and ann spends all but so many coins on the melons from 5 up.
+fn round_with(pairs: [(Melon, Melon)], coins: Int, ranking: Ranking = all_melons) -> Round {
+  var round = Round(ranking, [("ann", 4), ("bob", 5)])
+  for (first, second) in pairs { round.have_thumped(bob, first, second) }
+  for gap in reverse 1..7 {
+    for melon in 5..melon_count - gap {
+      if round.shoppers[ann].coins - coins >= thump_price {
+        round.have_thumped(ann, melon, melon + gap)
+      }
+    }
+  }
+
+  expect round.shoppers[ann].coins == coins
+  round
+}
+
+fn Round.have_thumped(edit self, seat: Seat, first: Melon, second: Melon) {
+  while @turn != seat { @skip_turn() }
+  expect not @thump(seat, first, second).is_free
+}
+
+fn freebies(overheard: [Overheard]) -> List<Bool> { overheard.map(each => each.hearing.is_free) }
+
+test "a list doesn't charge for what follows, even from earlier in the list" {
+  var round = round_with([(0, 2), (0, 1), (1, 2)], 4)
+  expect freebies(round.overhear_list(ann, [2, 2, 4, 3, 1])) == [false, true, true, false, true]
+  expect round.shoppers[ann].coins == 2
+}
+
+test "a list needs no coins for a repeat, or for what the shopper already knows" {
+  var round = round_with([(0, 1), (2, 3)], 2)
+  expect freebies(round.overhear_list(ann, [1, 3, 1, 2, 2])) == [false, true, true, false, true]
+  expect freebies(round.overhear_list(ann, [2, 1])) == [true, true]
+  expect round.shoppers[ann].coins == 0
+}
+
+test "a list needs one coin for a pair that two rivals thumped, either way round" {
+  var round = round_of(3)
+  round.have_thumped(1, 0, 1)
+  round.have_thumped(2, 1, 0)
+  expect count_open_pairs(round.shoppers[ann], round.thumps) == 1
+  expect freebies(round.overhear_list(ann, [1, 2])) == [false, true]
+}
+
+test "a list that the shopper might not afford is refused, whatever its answers would be" {
+  // Thump 1 follows from 2 and 3, unless melon 1 is the ripest of the three.
+  var ranking = all_melons
+  if each(false, true) { ranking.swap(1, 2) }
+  var round = round_with([(0, 2), (0, 1), (1, 2)], 2, ranking)
+  before = round
+  expect round.overhear_list(ann, [2, 3, 1]) fails :too_poor
+  expect round == before
+}
+
+test "a list does what its numbers would do one by one, or else nothing" {
+  var rng = random.new(1), ranking = all_melons, refusals = Set<Refusal>()
+  for _ in 0..100 {
+    rng.shuffle(edit ranking)
+    var round = Round(ranking, [("ann", 4), ("bob", 5), ("cy", 6)])
+    while round.turn is some(mover) {
+      _ = round.thump(mover, all_melons[rng.below(12)], all_melons[rng.below(12)]) catch refusal {
+        if refusal is :too_poor { round.send_home(mover) }
+      }
+
+      seat = rng.below(3)
+      numbers = List.filled_by(2 + rng.below(9), _ => rng.below(round.thumps.size + 1) + 1)
+      var singly = copy round
+      overheard = round.overhear_list(seat, numbers) catch refusal {
+        expect round == singly
+        expect refusal is not :too_poor or round.shoppers[seat].coins < Set.of(numbers).size
+        refusals.add(refusal)
+        continue
+      }
+
+      expect overheard
+        == numbers.map(number => Overheard { number, hearing: singly.overhear(seat, number) })
+      expect round == singly
+    }
+  }
+
+  expect refusals == Set.of([Refusal.not_shopping, Refusal.no_such_thump, Refusal.too_poor])
 }
