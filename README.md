@@ -14,12 +14,13 @@ Each player connects with a line-by-line client, such as `nc 127.0.0.1 9000`, an
 | `start` | Begins a round with everyone at the stall. Each gets 30 coins. |
 | `thump A B` | Tells you which sounds deeper, for 2 coins and your turn. The others see only the pair, and a number for it. |
 | `overhear N` | Tells you the answer to any earlier thump, for 1 coin. It needn't be your turn. |
+| `overhear N N ...` | Does the same for two to ten thumps, as in `overhear 6 2 4`, for 1 coin each. It's all or nothing, and you need a coin in hand for each different pair that you can't yet work out. |
 | `buy A` | Takes a melon on your turn, and ends your shopping. It needs no coins. |
 | `look` | Shows the melons, the shoppers and the thumps, with the answers that you know. |
 | `odds` | Counts the rankings that fit what you've heard, and gives each melon's chance and *worth*, which is its average prize over those rankings. |
 | `help`, `quit` | Lists the commands, or leaves. |
 
-A comparison that follows from what you've heard costs neither coins nor your turn. Unless you're the only person at the stall, a turn passes after 90 seconds, and your third missed turn puts you out of the round.
+A comparison that follows from what you've heard costs neither coins nor your turn, and isn't announced. That includes one that follows from earlier in the same list. Unless you're the only person at the stall, a turn passes after 90 seconds, and your third missed turn puts you out of the round.
 
 Regulars play by the same rules as you, know only what you would in their place, and move at once. Five of them average about 84 points each, and fewer do worse, with less to overhear. A round has room for six shoppers, so regulars leave between rounds when people need their places.
 

@@ -12,13 +12,22 @@ pub const max_regulars = 5
 
 pub type RegularCount = Int where 0 <= it <= max_regulars
 
+pub const max_list_size = 10
+
+pub type ThumpNumbers = List<Int> where 2 <= it.size <= max_list_size
+
 pub type Command = join(name: Name, stall: Name) | act(Action) | help | quit
 
 // What anyone at a stall can do.
 pub type Action = start | look | regulars(RegularCount) | play(Move)
 
 // What only a shopper in the round can do.
-pub type Move = odds | thump(Melon, Melon) | overhear(Int) | buy(Melon)
+pub type Move =
+  | odds
+  | thump(Melon, Melon)
+  | overhear(Int)
+  | overhear_list(ThumpNumbers)
+  | buy(Melon)
 
 pub table Mistake | advice: Str {
   unknown         | "That isn't a command. `help` lists them."
@@ -26,6 +35,7 @@ pub table Mistake | advice: Str {
   bad_regulars    | "Give a number from 0 to 5, as in `regulars 2`."
   bad_thump       | "Name two melons from A to L, as in `thump A B`."
   bad_overhear    | "Give a thump's number, as in `overhear 3`."
+  long_list       | "That's more than ten. A list has 2 to 10 numbers, as in `overhear 6 2 4`."
   bad_buy         | "Name one melon from A to L, as in `buy A`."
 }
 
@@ -36,7 +46,8 @@ fn is_name(word: Str) -> Bool {
 // Capitals and extra spaces make no difference.
 pub fn parse(line: Str) -> Command fails Mistake {
   lowered = line.lower_ascii()
-  match lowered.words().list() {
+  words = lowered.words().list()
+  match words {
     ["join", name] => :join(parse_name(name), default_stall)
     ["join", name, stall] => :join(parse_name(name), parse_name(stall))
     ["join", ..] => fail Mistake.bad_join
@@ -48,8 +59,9 @@ pub fn parse(line: Str) -> Command fails Mistake {
     ["thump", first, second] if parse_melon(first) is some(a) and parse_melon(second) is some(b) =>
       :act(:play(:thump(a, b)))
     ["thump", ..] => fail Mistake.bad_thump
-    ["overhear", word] if word.trim_prefix("#").to_int() is some(n) => :act(:play(:overhear(n)))
-    ["overhear", ..] => fail Mistake.bad_overhear
+    ["overhear"] => fail Mistake.bad_overhear
+    ["overhear", word] => :act(:play(:overhear(parse_thump_number(word))))
+    ["overhear", ..] => :act(:play(:overhear_list(parse_thump_numbers(words[1..]))))
     ["buy", word] if parse_melon(word) is some(melon) => :act(:play(:buy(melon)))
     ["buy", ..] => fail Mistake.bad_buy
     ["help"] => :help
@@ -61,6 +73,15 @@ pub fn parse(line: Str) -> Command fails Mistake {
 fn parse_name(word: Str) -> Name { Name.of(word) else fail Mistake.bad_join }
 
 fn parse_regular_count(word: Str) -> RegularCount? { RegularCount.of(try word.to_int()) }
+
+fn parse_thump_number(word: Str) -> Int {
+  word.trim_prefix("#").to_int() else fail Mistake.bad_overhear
+}
+
+fn parse_thump_numbers(words: [Str]) -> ThumpNumbers {
+  if words.size > max_list_size { fail Mistake.long_list }
+  words.map(word => parse_thump_number(word))
+}
 
 fn parse_melon(word: Str) -> Melon? {
   [byte] = word.bytes else return none
@@ -80,4 +101,8 @@ expect parse("thump a L") == :act(:play(:thump(0, 11)))
 expect parse(each("thump a", "thump a m", "thump a b c")) fails :bad_thump
 expect parse(each("overhear 3", "overhear #3")) == :act(:play(:overhear(3)))
 expect parse("overhear 99999999999999999999") fails :bad_overhear
+expect parse("overhear 6 #2  4") == :act(:play(:overhear_list([6, 2, 4])))
+expect parse("overhear {each("", "2 four", "# 2", "2 ##4", "2, 4")}") fails :bad_overhear
+expect parse("overhear{" 1".repeat(10)}") == :act(:play(:overhear_list(List.filled(10, 1))))
+expect parse("overhear{" 1".repeat(11)}") fails :long_list
 expect parse(each("buy", "buy 1", "buy ab", "buy é")) fails :bad_buy

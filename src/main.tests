@@ -90,6 +90,53 @@ test "everyone sees which pair was thumped, and can pay to overhear" with scenar
   })
 }
 
+// The shoppers take turns to make thumps that are news to both, even once they're overheard.
+fn thump_in_turn(first: Str, second: Str, count: Int) {
+  for at, melon in "bcdefghijkl"[..count].char_list() {
+    expect send(if at % 2 == 0 { first } else { second }, "thump a {melon}\n").contains(" thumps ")
+  }
+
+  _ = (receive(first), receive(second))
+}
+
+test "a list has at most ten numbers, and a mistyped one costs nothing" with scenarios {
+  with_server(() => {
+    (first, second) = start_pair()
+    thump_in_turn(first, second, 11)
+    expect send(first, "help\n").contains("`overhear 6 2 4`")
+
+    look = send(first, "look\n")
+    expect send(first, "overhear 1 2 3 4 5 6 7 8 9 10 11\n")
+      == "! That's more than ten. A list has 2 to 10 numbers, as in `overhear 6 2 4`.\n"
+    expect send(first, "overhear 2 four\n") == "! Give a thump's number, as in `overhear 3`.\n"
+    expect send(first, "look\n") == look and receive(second) == ""
+
+    expect send(first, "overhear 1 2 3 4 5 6 7 8 9 10\n")
+      .ends_with("That cost 5 coins. You have 13 coins left.\n")
+    expect receive(second) == "{first} overhears #2, #4, #6, #8 and #10.\n"
+  })
+}
+
+test "lists that are sent at once are each heard whole, and buy no time" with scenarios {
+  with_server(() => {
+    (first, second) = start_pair()
+    thump_in_turn(first, second, 4)
+    wait(80s)
+    lists = [(first, "overhear 4 2\n"), (second, "overhear 1 3\n")]
+    replies = simulate(only: [], () => tasks.map(lists, ((name, line)) => send(name, line)))
+    for at, name in [first, second] {
+      told = replies[at] + receive(name)
+      expect told.contains("{first} overhears #4 and #2.\n")
+      expect told.contains("{second} overhears #1 and #3.\n")
+      expect told.count(" sounds deeper ") == 2
+      expect told.contains("That cost 2 coins. You have 24 coins left.\n")
+    }
+
+    wait(6s)
+    expect receive(second).starts_with("{first} takes too long, and misses a turn.\nYour turn")
+  })
+}
+
 test "namesakes who play at once at two stalls each hear and pay for only their own thumps"
     with scenarios {
   with_server(() => {

@@ -31,7 +31,7 @@ pub spec fn is_worthwhile(move: Move, own: Shopper, thumps: [Thump], unsold: [Me
     :overhear(number) => own.coins >= overhearing_price
       and 1 <= number <= thumps.size
       and is_news(own, thumps[number - 1].first, thumps[number - 1].second)
-    :odds => false
+    :odds | :overhear_list(_) => false
   }
 }
 
@@ -95,7 +95,7 @@ spec fn can_ask(question: Question, coins: Int, thumps: [Thump], unsold: [Melon]
       and 1 <= number <= thumps.size
       and question.first == thumps[number - 1].first
       and question.second == thumps[number - 1].second
-    :buy(_) | :odds => false
+    :buy(_) | :odds | :overhear_list(_) => false
   }
 }
 

@@ -9,7 +9,7 @@ fn take_move(edit round: Round, seat: Seat) -> Move {
     :thump(first, second) => expect not round.thump(seat, first, second).is_free
     :overhear(number) => expect not round.overhear(seat, number).is_free
     :buy(melon) => round.buy(seat, melon)
-    :odds => panic("that isn't a move")
+    :odds | :overhear_list(_) => panic("that isn't a regular's move")
   }
 
   move
@@ -107,7 +107,7 @@ fn replayed(moves: [(Seat, Move)], ranking: List<Melon>) -> Round? {
       :thump(first, second) => if round.thump(seat, first, second).is_free { return none }
       :overhear(number) => if round.overhear(seat, number).is_free { return none }
       :buy(melon) => round.buy(seat, melon)
-      :odds => {}
+      :odds | :overhear_list(_) => {}
     }
   }
 

@@ -80,6 +80,10 @@ pub data Hearing { comparison: Comparison, is_free: Bool }
 // What came of one number in a list of thumps.
 pub data Overheard { number: Int, hearing: Hearing }
 
+pub fn paid_numbers(overheard: [Overheard]) -> List<Int> {
+  overheard.filter(each => not each.hearing.is_free).map(each => each.number)
+}
+
 // Takes each shopper's name and wanted rank, in the order of play.
 pub fn Round.new(ranking: Ranking, wishes: [(Text, Rank)]) -> Round {
   require wishes.size > 0

@@ -1,9 +1,11 @@
 // One stall: who is there, the round that they play, and what each of them is told.
-import ./command { Action, Move, Name, RegularCount }
+import ./command { Action, Move, Name, RegularCount, ThumpNumbers }
 import ./melons { Melon, all_melons, letter }
 import ./regular
-import ./round { Refusal, Round, Seat, deal, deductions_are_true, has_passed_turn, middle_ranks }
-import ./shopper { Shopper }
+import ./round {
+  Refusal, Round, Seat, deal, deductions_are_true, has_passed_turn, middle_ranks, paid_numbers,
+}
+import ./shopper { Shopper, overhearing_price }
 import ./view
 
 part stall_proof, stall_secrecy
@@ -175,6 +177,10 @@ pub fn Stall.act(edit self, name: Str, action: Action) {
   spec own_seat = (old self).visitor(name).seat
   claim before Round.thump(_, seat, a, b) { own_seat == seat and action == :play(:thump(a, b)) }
   claim before Round.overhear(_, seat, n) { own_seat == seat and action == :play(:overhear(n)) }
+  claim before Round.overhear_list(_, seat, numbers) {
+    own_seat == seat and action is :play(:overhear_list(sent)) and sent == numbers
+  }
+
   claim before Round.buy(_, seat, melon) { own_seat == seat and action == :play(:buy(melon)) }
 
   claim leaves_others_alone(old self, self, name)
@@ -363,6 +369,13 @@ fn Stall.play(edit self, name: Str, move: Move) fails Refusal {
       if not hearing.is_free { @announce("{name} overhears #{number}.") }
       @tell(name, view.hearing(@current_round().shoppers[seat], hearing))
     }
+    :overhear_list(numbers) => {
+      overheard = @current_round().overhear_list(seat, numbers)
+      paid = paid_numbers(overheard)
+      if not paid.is_empty() { @announce(view.overhearing(name, paid)) }
+      @tell(name, view.answers(overheard))
+      @tell(name, view.bill(overhearing_price * paid.size, @current_round().shoppers[seat].coins))
+    }
     :buy(melon) => {
       @current_round().buy(seat, melon)
       @announce("{name} buys {letter(melon)}.")
@@ -436,13 +449,14 @@ pub fn Stall.move_regular(edit self) {
   seat = @current_round().turn else panic("it's this regular's turn")
   move = regular.next_move(@current_round(), seat)
   prove if keeps_moving(self) { @visitor(name).seat == seat }
+  spec chosen = move
   @act(name, :play(move))
-  prove if keeps_moving(old self) and move is :buy(_) { has_got_on(old self, self) } by {
+  prove if keeps_moving(old self) and chosen is :buy(_) { has_got_on(old self, self) } by {
     unfold Stall.act
     unfold Stall.play
   }
 
-  prove if keeps_moving(old self) and move is :thump(_, _) { has_got_on(old self, self) } by {
+  prove if keeps_moving(old self) and chosen is :thump(_, _) { has_got_on(old self, self) } by {
     unfold Stall.act
     unfold Stall.play
   }

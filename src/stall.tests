@@ -36,6 +36,107 @@ test "a thump that follows is free, keeps the turn, and isn't announced" {
   expect not stall.has_output("bob")
 }
 
+// Ann and bob take turns to thump the pairs. Nobody has any news waiting.
+fn stall_after(pairs: Str = "a b,c d,e f,g h,i j,k l", ranking: Ranking = all_melons) -> Stall {
+  var stall = stall_with(ranking)
+  for at, pair in pairs.split(',').list() {
+    expect stall.ask(if at % 2 == 0 { "ann" } else { "bob" }, "thump {pair}").contains(" thumps ")
+  }
+
+  for name in stall.names() { _ = stall.take_outbox(name) }
+
+  stall
+}
+
+test "a list gets one announcement, a line for each thump and a bill" {
+  var stall = stall_after()
+  expect stall.ask("ann", "overhear 6 #2 4") == """
+    ann overhears #6, #2 and #4.
+    #6: L sounds deeper than K.
+    #2: D sounds deeper than C.
+    #4: H sounds deeper than G.
+    That cost 3 coins. You have 21 coins left.
+
+    """
+  expect stall.news(each("bob", "cy")) == "ann overhears #6, #2 and #4.\n"
+  look = stall.ask("ann", "look")
+  expect ["B > A", "D > C", "F > E", "H > G", "J > I", "L > K", "Your turn"].all(
+    part => look.contains(part)
+  )
+  expect stall.ask("ann", "odds").starts_with("Rankings that fit what you've heard: 7,484,400\n")
+}
+
+test "a list can be overheard on another's turn" {
+  var stall = stall_after()
+  expect stall.ask("bob", "overhear 1 3") == """
+    bob overhears #1 and #3.
+    #1: B sounds deeper than A.
+    #3: F sounds deeper than E.
+    That cost 2 coins. You have 22 coins left.
+
+    """
+  expect stall.current_round().turn == 0
+}
+
+test "one number is answered in the short way" {
+  var stall = stall_after()
+  expect stall.ask("ann", "overhear 2")
+    == "ann overhears #2.\nD sounds deeper than C, so it's riper. You have 23 coins left.\n"
+}
+
+test "only the thumps in a list that were paid for are announced and billed" {
+  var stall = stall_after()
+  expect stall.ask("ann", "overhear 1 2 2") == """
+    ann overhears #2.
+    #1: B sounds deeper than A.
+    #2: D sounds deeper than C.
+    #2: D sounds deeper than C.
+    That cost 1 coin. You have 23 coins left.
+
+    """
+  expect stall.news("bob") == "ann overhears #2.\n"
+  expect stall.ask("ann", "overhear 2 1") == """
+    #2: D sounds deeper than C.
+    #1: B sounds deeper than A.
+    That cost 0 coins. You have 23 coins left.
+
+    """
+  expect not stall.has_output("bob")
+}
+
+// Checks that the line gets this advice, and that nothing else comes of it.
+fn Stall.expect_refusal(edit self, name: Str, line: Str, refusal: Refusal) {
+  before = self
+  expect @ask(name, line) == "! {refusal.advice}\n"
+  expect self == before
+}
+
+test "a list with a number that no thump has is refused whole" {
+  var stall = stall_after()
+  stall.expect_refusal("ann", each("overhear 2 7", "overhear 0 2", "overhear 2 -1"), :no_such_thump)
+  look = stall.ask("ann", "look")
+  expect look.contains("ann has 24 coins") and look.contains("C ? D")
+}
+
+test "a list that costs too much is refused whole, and a shorter one can take the last coins" {
+  var stall = stall_after("a f,g h,a e,i j,b f,k l")
+  for pair in ["a d", "b e", "c f", "a c", "b d", "c e", "d f", "a b", "b c", "c d", "d e"] {
+    expect stall.ask("ann", "thump {pair}").contains(" thumps ")
+    stall.current_round().skip_turn()
+  }
+
+  _ = stall.news("ann")
+  stall.expect_refusal("ann", "overhear 2 4 6", :too_poor)
+  expect stall.ask("ann", "overhear 2 4").ends_with("That cost 2 coins. You have 0 coins left.\n")
+}
+
+test "neither a watcher nor a buyer can overhear a list" {
+  var stall = stall_after()
+  _ = stall.ask("ann", "buy a")
+  _ = stall.news("cy")
+  stall.expect_refusal(each("ann", "cy"), "overhear 2 4", :not_shopping)
+}
+
 test "a look shows only the answers that the viewer knows" {
   var stall = stall_with()
   _ = stall.ask("ann", "thump a b")

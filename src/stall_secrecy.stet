@@ -134,6 +134,7 @@ pub fn act_at_both(edit a: Stall, edit b: Stall, viewer: Str, name: Str, action:
     :play(:odds) => count_odds_at_both(edit a, edit b, viewer, name)
     :play(:thump(first, second)) => thump_at_both(edit a, edit b, viewer, name, first, second)
     :play(:overhear(number)) => overhear_at_both(edit a, edit b, viewer, name, number)
+    :play(:overhear_list(numbers)) => overhear_list_at_both(edit a, edit b, viewer, name, numbers)
     :play(:buy(melon)) => buy_at_both(edit a, edit b, viewer, name, melon)
   }
 }
@@ -315,6 +316,20 @@ fn overhear_at_both(edit a: Stall, edit b: Stall, viewer: Str, name: Str, number
       unfold Stall.play
     }
   }
+}
+
+fn overhear_list_at_both(
+  edit a: Stall,
+  edit b: Stall,
+  viewer: Str,
+  name: Str,
+  numbers: ThumpNumbers,
+) {
+  proved require know_alike(a, b, viewer) and told_alike(a, b, viewer)
+  claim has_kept_secrets(old a, a, b, viewer)
+
+  a.act(name, :play(:overhear_list(numbers)))
+  b.act(name, :play(:overhear_list(numbers)))
 }
 
 fn buy_at_both(edit a: Stall, edit b: Stall, viewer: Str, name: Str, melon: Melon) {

@@ -33,6 +33,7 @@ const help = """
     start              begin a round with everyone at the stall
     thump A B          hear which sounds deeper ({thump_price} coins, and your turn)
     overhear N         hear thump number N, at any time ({overhearing_price} coin)
+    overhear N N ...   hear up to {command.max_list_size} at once, as in `overhear 6 2 4` ({overhearing_price} coin each)
     buy A              take a melon on your turn, and stop shopping
     look               see the melons, the shoppers and the thumps
     odds               see each melon's chance, and its worth (average prize)

@@ -1,8 +1,8 @@
 // Puts a round into words. A seat of none stands for somebody who's only watching.
 import ./command { Name }
-import ./melons { Melon, Rank, Ranking, all_melons, letter }
+import ./melons { Comparison, Melon, Rank, Ranking, all_melons, letter }
 import ./odds { Odds }
-import ./round { Hearing, Round, Seat, Thump }
+import ./round { Hearing, Overheard, Round, Seat, Thump }
 import ./shopper { Purchase, Shopper, Standing }
 import ./verdict
 
@@ -32,13 +32,35 @@ pub fn briefing(shopper: Shopper) -> Text {
   "{wish(shopper)}\nYou have {coins(shopper.coins)}. Try `thump A B`, or `help`."
 }
 
+fn sound(comparison: Comparison) -> Text {
+  "{letter(comparison.riper)} sounds deeper than {letter(comparison.greener)}"
+}
+
 pub fn hearing(shopper: Shopper, heard: Hearing) -> Text {
-  fact = "{letter(heard.comparison.riper)} sounds deeper than {letter(heard.comparison.greener)}"
+  fact = sound(heard.comparison)
   if heard.is_free {
     return "{fact}. That follows from what you've heard, so it's free."
   }
 
   "{fact}, so it's riper. You have {coins(shopper.coins)} left."
+}
+
+// Everyone sees this, so it's only given the thumps' numbers.
+pub fn overhearing(name: Str, numbers: [Int]) -> Text {
+  require not numbers.is_empty()
+
+  labels = numbers.map(number => "#{number}")
+  last = labels.size - 1
+  if last == 0 { return "{name} overhears {labels[last]}." }
+  "{name} overhears {labels[..last].join(", ")} and {labels[last]}."
+}
+
+pub fn answers(overheard: [Overheard]) -> Text {
+  overheard.map(each => "#{each.number}: {sound(each.hearing.comparison)}.").join("\n")
+}
+
+pub fn bill(cost: Int, left: Int) -> Text {
+  "That cost {coins(cost)}. You have {coins(left)} left."
 }
 
 pub fn turn(mover_name: Str, is_own: Bool) -> Text {
