@@ -59,6 +59,27 @@ class Player:
             assert "it's free" in answer, answer
         self.heard.add(re.match(r"(.) sounds deeper than (.)", answer).groups())
 
+    def listen_to_list(self, numbers, pairs):
+        """Overhears the thumps in one line. `pairs` has the melons of each thump so far."""
+        command = f"overhear {' '.join(map(str, numbers))}"
+        asked = [frozenset(pairs[number - 1]) for number in numbers]
+        if sum(self.is_news(*pair) for pair in set(asked)) > self.coins:
+            assert "! You can't afford that." in self.ask(command, "! ")
+            return
+
+        *lines, bill = self.ask(command, "That cost").splitlines()
+        paid = []
+        for number, pair, line in zip(numbers, asked, lines[-len(numbers):]):
+            answer = re.fullmatch(rf"#{number}: (.) sounds deeper than (.)\.", line).groups()
+            assert set(answer) == pair, line
+            if self.is_news(*pair):
+                paid.append(str(number))
+            self.heard.add(answer)
+        self.coins -= len(paid)
+        assert re.findall(r"\d+", bill) == [str(len(paid)), str(self.coins)], (lines, bill)
+        announced = [line for line in lines if line.startswith(f"{self.name} overhears")]
+        assert [re.findall(r"#(\d+)", line) for line in announced] == ([paid] if paid else []), lines
+
     def count_rankings(self, pinned=None):
         """Counts the rankings that fit, or just those that give `pinned` the wanted rank."""
         @functools.cache
@@ -82,9 +103,9 @@ class Player:
         return rows[0][0]
 
 
-def full_round():
+def full_round(stall, with_lists):
     """Six shoppers spend what they can, and check all that they're told."""
-    everyone = {f"p{n}": Player(f"p{n}", "full") for n in range(6)}
+    everyone = {f"p{n}": Player(f"p{n}", stall) for n in range(6)}
     everyone["p0"].socket.sendall(b"start\n")
     for player in everyone.values():
         opening = player.read_through("You want")
@@ -92,14 +113,17 @@ def full_round():
         player.wants = int(re.search(r"You want rank (\d+)", opening)[1])
     assert sorted(player.wants for player in everyone.values()) == [4, 5, 6, 7, 8, 9]
 
-    waiting, unsold, number = [everyone[name] for name in order], set(MELONS), 0
+    waiting, unsold, pairs = [everyone[name] for name in order], set(MELONS), []
     while waiting:
         player = waiting.pop(0)
         player.read_through("Your turn")
 
         # Overhearing reads past any "Your turn", so each shopper does it on their own turn.
-        if number > 0 and player.coins > 2:
-            player.listen(f"overhear {number}", pair, 1)
+        if pairs and player.coins > 2:
+            player.listen(f"overhear {len(pairs)}", pairs[-1], 1)
+        if pairs and with_lists:
+            numbers = random.choices(range(1, len(pairs) + 1), k=random.randint(2, 10))
+            player.listen_to_list(numbers, pairs)
 
         news = [(a, b) for a in unsold for b in unsold if player.is_news(a, b)]
         if player.coins < 2 or not news:
@@ -108,7 +132,8 @@ def full_round():
             unsold.remove(player.bought)
             continue
 
-        pair, number = random.choice(news), number + 1
+        pair = random.choice(news)
+        pairs.append(pair)
         player.listen(f"thump {pair[0]} {pair[1]}", pair, 2)
         waiting.append(player)
 
@@ -141,6 +166,12 @@ def longest_round(stall):
             yield "thump", lap, seconds
             for command in ["look", "odds", f"overhear {lap * 6 + seat + 1}", "help"]:
                 yield command.split()[0], lap, player.timed(command)[0]
+
+            # A list of the shopper's own thumps is free, so it doesn't shorten the round.
+            own = [str(max(lap - back, 0) * 6 + seat + 1) for back in range(10)]
+            seconds, answer = player.timed(f"overhear {' '.join(own)}")
+            assert "That cost 0 coins." in answer, answer
+            yield "overhear", f"list {lap}", seconds
 
     # The last purchase also does the work of judging each shopper.
     for seat, player in enumerate(order):
@@ -227,7 +258,9 @@ def main():
     server = subprocess.Popen(command, stdout=subprocess.PIPE, text=True)
     try:
         assert server.stdout.readline().startswith("listening on")
-        full_round()
+        full_round("full", with_lists=False)
+        for n in range(5):
+            full_round(f"lists{n}", with_lists=True)
         no_command_is_slow()
         crowd()
         regulars_are_worth_beating()
