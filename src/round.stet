@@ -4,6 +4,8 @@ import ./odds
 import ./shopper { Purchase, Shopper, overhearing_price, starting_coins, thump_price }
 import ./shuffle { shuffled }
 
+part round_proof
+
 // The ranks that shoppers may want.
 pub const middle_ranks: List<Rank> = [4, 5, 6, 7, 8, 9]
 
@@ -219,11 +221,48 @@ pub fn Round.overhear(edit self, seat: Seat, number: Int) -> Hearing fails Refus
 // Overhears each thump in turn, or else none. One that follows from those before it is free.
 pub fn Round.overhear_list(edit self, seat: Seat, numbers: [Int]) -> List<Overheard> fails Refusal {
   require seat < @shoppers.size
+  spec was = (old @shoppers)[seat]
+  claim succeeds == can_overhear(was, @thumps, numbers)
+  claim if fails refusal {
+    self == old self and refusal == why_refused(was, @thumps, numbers)
+  }
+
+  claim if succeeds {
+    result.size == numbers.size
+      and has_answered(self, seat, numbers, result)
+      and is_priced_fairly(was.heard, result)
+      and has_paid_for(old self, self, seat, result)
+  }
+
+  // A coin for each is always enough.
+  claim if was.is_shopping()
+      and are_listed(@thumps, numbers)
+      and was.coins >= overhearing_price * numbers.size {
+    succeeds
+  }
 
   @check_list(seat, numbers)
   var overheard = List<Overheard>()
-  for number in numbers {
-    overheard.push(Overheard { number, hearing: @overhear(seat, number) })
+  for at, number in numbers {
+    invariant overheard.size == at and @thumps == old @thumps and @ranking == old @ranking
+    invariant has_answered(self, seat, numbers, overheard)
+    invariant is_priced_fairly(was.heard, overheard)
+    invariant has_paid_for(old self, self, seat, overheard)
+    invariant was.coins - @shoppers[seat].coins
+      <= overhearing_price * coins_needed(was, @thumps, numbers, at)
+
+    asked = @thumps[number - 1]
+
+    // The coins can't run out partway.
+    spec so_far = @shoppers[seat].heard
+    proof more_need_no_fewer(was, @thumps, numbers, at + 1, numbers.size)
+    proof nothing_is_forgotten(was.heard, news(overheard))
+    proof deductions_are_true(self, seat)
+    prove needs_coin(was, @thumps, numbers, at)
+      or not is_news(@shoppers[seat], asked.first, asked.second)
+    hearing = @listen(seat, asked, overhearing_price)
+    proof nothing_is_forgotten(so_far, [hearing.comparison])
+    overheard.push(Overheard { number, hearing })
   }
 
   overheard
@@ -232,19 +271,29 @@ pub fn Round.overhear_list(edit self, seat: Seat, numbers: [Int]) -> List<Overhe
 // This can't go by the real bill, which depends on the answers. A refusal would then give
 // something away for nothing.
 fn Round.check_list(self, seat: Seat, numbers: [Int]) fails Refusal {
+  require seat < @shoppers.size
+  claim succeeds == can_overhear(@shoppers[seat], @thumps, numbers)
+  claim if fails refusal { refusal == why_refused(@shoppers[seat], @thumps, numbers) }
+
   own = @shoppers[seat]
   if not own.is_shopping() { fail Refusal.not_shopping }
   if not numbers.all(number => 1 <= number <= @thumps.size) { fail Refusal.no_such_thump }
-
-  asked = numbers.map(number => @thumps[number - 1])
-  if own.coins < overhearing_price * count_open_pairs(own, asked) { fail Refusal.too_poor }
+  if own.coins < overhearing_price * count_open_pairs(own, @thumps, numbers) {
+    fail Refusal.too_poor
+  }
 }
 
 // How many different pairs of melons there are that the shopper can't yet compare.
-fn count_open_pairs(own: Shopper, asked: [Thump]) -> Int {
+fn count_open_pairs(own: Shopper, thumps: [Thump], numbers: [Int]) -> Int {
+  proved require are_listed(thumps, numbers)
+  claim result == coins_needed(own, thumps, numbers, numbers.size)
+
   var count = 0
-  for at, thump in asked {
-    is_repeat = asked[..at].any(earlier => is_same_pair(earlier, thump))
+  for at, number in numbers {
+    invariant count == coins_needed(own, thumps, numbers, at)
+
+    thump = thumps[number - 1]
+    is_repeat = numbers[..at].any(earlier => is_same_pair(thumps[earlier - 1], thump))
     if not is_repeat and own.deduce(thump.first, thump.second) is none { count += 1 }
   }
 

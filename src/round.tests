@@ -193,7 +193,7 @@ test "a list needs one coin for a pair that two rivals thumped, either way round
   var round = round_of(3)
   round.have_thumped(1, 0, 1)
   round.have_thumped(2, 1, 0)
-  expect count_open_pairs(round.shoppers[ann], round.thumps) == 1
+  expect count_open_pairs(round.shoppers[ann], round.thumps, [1, 2]) == 1
   expect freebies(round.overhear_list(ann, [1, 2])) == [false, true]
 }
 

@@ -3,12 +3,13 @@ import ./command { Action, Move, Name, RegularCount, ThumpNumbers }
 import ./melons { Melon, all_melons, letter }
 import ./regular
 import ./round {
-  Refusal, Round, Seat, deal, deductions_are_true, has_passed_turn, middle_ranks, paid_numbers,
+  Overheard, Refusal, Round, Seat, can_overhear, deal, deductions_are_true, has_answered,
+  has_passed_turn, middle_ranks, paid_numbers,
 }
 import ./shopper { Shopper, overhearing_price }
 import ./view
 
-part stall_proof, stall_secrecy
+part stall_list_secrecy, stall_proof, stall_secrecy
 
 const max_people = middle_ranks.size  // It's also the most shoppers that a round can have.
 const regular_names: List<Name> = ["mabel", "otis", "pearl", "rufus", "vera", "walt"]
@@ -186,6 +187,12 @@ pub fn Stall.act(edit self, name: Str, action: Action) {
   claim leaves_others_alone(old self, self, name)
   claim if action is :start and old @round is none { has_started_round(old self, self) }
 
+  // A list buys no time. A refused one changes nothing, and nobody else is told of it.
+  claim if action is :play(:overhear_list(numbers)) {
+    @turn_deadline == old @turn_deadline
+      and (accepts_list(old self, own_seat, numbers) or only_replies(old self, self, name))
+  }
+
   // `look` and `odds` are answered from the asker's own seat.
   claim if action is :play(:odds) and own_seat is some(seat) and old @round is some(round) {
     is_told(
@@ -207,6 +214,22 @@ pub fn Stall.act(edit self, name: Str, action: Action) {
     :play(_) if @round is none => @tell(name, "! Type `start` to begin a round first.")
     :play(move) => @play(name, move) catch refusal { @tell(name, "! {refusal.advice}") }
   }
+}
+
+spec fn accepts_list(stall: Stall, own_seat: Seat?, numbers: [Int]) -> Bool {
+  round = stall.round else return false
+  own_seat is some(seat)
+    and round.shoppers.get(seat) is some(own)
+    and can_overhear(own, round.thumps, numbers)
+}
+
+spec fn only_replies(before: Stall, after: Stall, name: Str) -> Bool {
+  after.round == before.round
+    and after.visitors.size == before.visitors.size
+    and every at, was in before.visitors {
+      now = after.visitors[at]
+      now == if was.name == name { Visitor { ..was, outbox: now.outbox } } else { was }
+    }
 }
 
 // Nothing that a player types can spend another's coins, buy for them or cut their turn short.
@@ -371,10 +394,7 @@ fn Stall.play(edit self, name: Str, move: Move) fails Refusal {
     }
     :overhear_list(numbers) => {
       overheard = @current_round().overhear_list(seat, numbers)
-      paid = paid_numbers(overheard)
-      if not paid.is_empty() { @announce(view.overhearing(name, paid)) }
-      @tell(name, view.answers(overheard))
-      @tell(name, view.bill(overhearing_price * paid.size, @current_round().shoppers[seat].coins))
+      @report_list(name, seat, overheard)
     }
     :buy(melon) => {
       @current_round().buy(seat, melon)
@@ -382,6 +402,13 @@ fn Stall.play(edit self, name: Str, move: Move) fails Refusal {
       @begin_turn()
     }
   }
+}
+
+fn Stall.report_list(edit self, name: Str, seat: Seat, overheard: [Overheard]) {
+  paid = paid_numbers(overheard)
+  if not paid.is_empty() { @announce(view.overhearing(name, paid)) }
+  @tell(name, view.answers(overheard))
+  @tell(name, view.bill(overhearing_price * paid.size, @current_round().shoppers[seat].coins))
 }
 
 fn Stall.send_home(edit self, seat: Seat) {

@@ -452,6 +452,7 @@ fn random_event(edit rng: random.Rng, stall: Stall) -> Event {
     17..=22 => :acts(anyone, :play(:odds))
     23..=30 => :acts(anyone, :look)
     31..=80 => :acts(anyone, :play(:overhear(rng.below(12))))
+    81..=95 => :acts(anyone, :play(:overhear_list(List.filled_by(3, _ => rng.below(12)))))
     else => :acts(who, :play(:thump(melon, other)))
   }
 }
@@ -466,7 +467,7 @@ fn Stall.known_to(self, viewer: Person) -> Text {
 }
 
 // Plays the same events at two stalls that have different rankings and wishes, leaving out those
-// that would give the viewer a different answer, or cost somebody coins at only one stall.
+// that would give the viewer a different answer, or be paid for at only one stall.
 // Returns all that the viewer was told at both.
 fn told_at_twin_stalls(viewer: Person, seed: u64, event_count: Int) -> Text {
   var rng = random.new(seed), stall = Stall("test"), twin = Stall("test"), told = ""
@@ -481,6 +482,12 @@ fn told_at_twin_stalls(viewer: Person, seed: u64, event_count: Int) -> Text {
     }
 
     if next.known_to(viewer) != next_twin.known_to(viewer) { continue }
+    if event is :acts(who, :play(:overhear_list(numbers)))
+        and stall.names().has(who.name)
+        and would_pay_for(stall, who.name, numbers) != would_pay_for(twin, who.name, numbers) {
+      continue
+    }
+
     has_ended = stall.round is not none and next.round is none
     (stall, twin) = (next, next_twin)
     if not stall.names().has(viewer.name) { continue }
@@ -514,6 +521,8 @@ test "until the melons are cut open, nothing that a player is told depends on ot
     " buys ",
     "so it's riper",
     "so it's free",
+    " and #",
+    "That cost ",
     " > ",
     " ? ",
     "Rankings that fit",

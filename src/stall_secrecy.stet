@@ -125,7 +125,12 @@ pub fn run_clock_at_both(edit a: Stall, edit b: Stall, viewer: Str, now: Monoton
 // regular's, so it also covers `move_regular`, which only calls `act`.
 pub fn act_at_both(edit a: Stall, edit b: Stall, viewer: Str, name: Str, action: Action) {
   proved require know_alike(a, b, viewer) and told_alike(a, b, viewer)
+
+  // Everyone may see which thumps are paid for. For one thump the coins show that, but for a list
+  // they only show how many.
   claim has_kept_secrets(old a, a, b, viewer)
+    or (action is :play(:overhear_list(numbers))
+      and would_pay_for(old a, name, numbers) != would_pay_for(old b, name, numbers))
 
   match action {
     :start => start_at_both(edit a, edit b, viewer, name)
@@ -316,20 +321,6 @@ fn overhear_at_both(edit a: Stall, edit b: Stall, viewer: Str, name: Str, number
       unfold Stall.play
     }
   }
-}
-
-fn overhear_list_at_both(
-  edit a: Stall,
-  edit b: Stall,
-  viewer: Str,
-  name: Str,
-  numbers: ThumpNumbers,
-) {
-  proved require know_alike(a, b, viewer) and told_alike(a, b, viewer)
-  claim has_kept_secrets(old a, a, b, viewer)
-
-  a.act(name, :play(:overhear_list(numbers)))
-  b.act(name, :play(:overhear_list(numbers)))
 }
 
 fn buy_at_both(edit a: Stall, edit b: Stall, viewer: Str, name: Str, melon: Melon) {
