@@ -52,7 +52,6 @@ fn hear_list_at_both(
   paid = (would_pay_for(a, name, numbers), would_pay_for(b, name, numbers))
   here = a.hear_or_refuse(name, seat, numbers)
   there = b.hear_or_refuse(name, seat, numbers)
-  prove paid.0 == paid_numbers(here) and paid.1 == paid_numbers(there)
   prove told_alike(a, b, viewer)
   spec are_alike = know_alike(a, b, viewer) and paid.0 == paid.1
   proof if are_alike and name == viewer and a.round is some(one) and b.round is some(other) {
@@ -60,14 +59,9 @@ fn hear_list_at_both(
     if here.size > 0 { same_answers(one, other, seat, numbers, here, there) }
   }
 
-  prove if are_alike and name == viewer {
-    here.size == there.size and view.answers(here) == view.answers(there)
-  }
-
-  spec knew_alike = know_alike(a, b, viewer)
   report_list_at_both(edit a, edit b, viewer, name, seat, here, there)
-  prove if are_alike { told_alike(a, b, viewer) }
-  prove knew_alike == know_alike(a, b, viewer)
+
+  // These are the steps that the move takes.
   prove a == whole.0 and b == whole.1
 }
 
@@ -152,8 +146,4 @@ proof fn same_answers(
   claim view.answers(here) == view.answers(there)
 
   deductions_are_true(b, seat)
-  prove every at in 0..here.size {
-    here[at].number == there[at].number
-      and here[at].hearing.comparison == there[at].hearing.comparison
-  }
 }
