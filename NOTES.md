@@ -16,7 +16,7 @@
 9. Every rule that holds for a person's round holds with regulars in it, for them as well.
 10. A regular never keeps a person out of a seat at a stall or in a round, and never holds up a round.
 11. A refused `overhear` list changes nothing, and nobody else is told of it.
-12. `overhear N` with one number is answered as it was before there were lists.
+12. `overhear N` with one number is never answered as a list. It gets one line, as in `D sounds deeper than C, so it's riper. You have 23 coins left.`
 
 ## Other rules
 - Nothing is saved, and there are no accounts. Scores don't carry over between rounds.

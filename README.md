@@ -22,7 +22,7 @@ Each player connects with a line-by-line client, such as `nc 127.0.0.1 9000`, an
 
 A comparison that follows from what you've heard costs neither coins nor your turn, and isn't announced. That includes one that follows from earlier in the same list. Unless you're the only person at the stall, a turn passes after 90 seconds, and your third missed turn puts you out of the round.
 
-Regulars play by the same rules as you, know only what you would in their place, and move at once. Five of them average about 84 points each, and fewer do worse, with less to overhear. A round has room for six shoppers, so regulars leave between rounds when people need their places.
+Regulars play by the same rules as you, know only what you would in their place, and move at once. If you buy on your first turn, five of them average from about 72 to about 84 points each: the most if you take A or B, and the least if you take one from F to L. Fewer do worse, with less to overhear. A round has room for six shoppers, so regulars leave between rounds when people need their places.
 
 You score 100 for your exact rank, or 30 if you're one off, plus the coins that you have left. When everyone's done, the melons are cut open:
 
@@ -47,6 +47,7 @@ These hold for every call that returns. They cover a round and the stall where i
 - All that any shopper has heard agrees with the round's ranking. No move changes that ranking, or the rank that anyone wants.
 - The counts behind the odds are exactly the number of rankings that fit the comparisons they're given, in all and for each melon at each rank.
 - A thump or an overhearing is free, and changes nothing, exactly when every ranking that fits what the shopper has heard gives the same answer. Otherwise that shopper alone pays its price and learns the answer. No other move costs or teaches anything.
+- A list is heard whole and in order, and each thump in it is free or paid for by that same rule, counting what came earlier in the list. It's refused, with no change, exactly when the shopper isn't shopping, a number isn't a thump's, or they lack a coin for each different pair that they couldn't yet work out. So a coin for each number is always enough, and a refusal doesn't depend on the answers.
 - Each paid thump is listed with the pair that was asked, and nothing else changes the list. Whoever overhears it gets the answer that its thumper got.
 - No two shoppers want the same rank, and no melon is sold twice. A purchase records exactly the melons that were unsold, and changes no other shopper.
 - Only the shopper whose turn it is can thump or buy, and the turn then goes to the next in order who's still shopping. The round never refuses a legal move, and a refused one changes nothing.
@@ -55,8 +56,9 @@ These hold for every call that returns. They cover a round and the stall where i
 
 **The stall**
 - The only move that's made for a player is the one they gave, from their own seat. No command of theirs, nor their joining or leaving, spends another's coins, buys for them, or ends their turn or their shopping. Joining under a departed shopper's name doesn't give you their seat.
+- A list doesn't take a turn or move the clock. If the round refuses it, nobody else is told anything, and all that changes is the reply to whoever sent it.
 - Your odds, the answers in your `look` and your verdict are worked out from what you heard. Putting those into words is only tested.
-- Until a round ends, all that you're told depends only on your own wish and answers, and on what's public: who's there, which of them are regulars, the order of play, whose turn it is, who has run out of time, the thumped pairs, and each shopper's coins and purchase. That covers starting, joining, leaving, calling regulars, missed turns and every move and refusal at the stall. The results are only made once nobody is shopping. This says nothing of how long a reply takes, or of what you can infer from what's public (see NOTES.md).
+- Until a round ends, all that you're told depends only on your own wish and answers, and on what's public: who's there, which of them are regulars, the order of play, whose turn it is, who has run out of time, the thumped pairs, which thumps in a list are paid for, and each shopper's coins and purchase. That covers starting, joining, leaving, calling regulars, missed turns and every move and refusal at the stall. The results are only made once nobody is shopping. This says nothing of how long a reply takes, or of what you can infer from what's public (see NOTES.md).
 - Everyone who's still shopping is at the stall, and has missed fewer than three turns. During a round the clock runs whenever two or more people are there. Ending a person's overdue turn passes it on, and counts it as missed.
 
 **The regulars**
@@ -68,15 +70,16 @@ A regular's move goes through the same code as a person's, so all of the above h
 - Between rounds there are at most six people and regulars, and `start` deals all of them in. No move, `start` or `regulars N` removes a person.
 
 ## What's only tested
-- Reading what players type, and the wording and layout of what they're shown, including that each paid thump and overhearing is announced.
+- Reading what players type, which includes refusing a list that's too long or holds something other than numbers.
+- The wording and layout of what players are shown, including a list's bill, and that each paid thump and overhearing is announced.
 - That the stall passes each move on to the round, and tells the player the answer that the round gave.
 - The amounts: starting coins, prices, prizes, and how much a wise purchase has to be worth. The proofs take them from the code.
 - That a connection reaches its own stall, and is sent what the stall tells it.
 - That others can't cut you off by flooding you with news, and that no command holds up the other stalls for long.
 - That the server ends a turn after 90 seconds, that a free thump doesn't buy time, and that a round of silent shoppers ends by itself.
 - That the server takes a regular's turn within a second, and gives the results within five once no person is shopping, without holding up other stalls. It's tested with 100 stalls of five regulars finishing at once.
-- That regulars both thump and overhear, and that five average at least 70.
+- That regulars both thump and overhear, and that five average at least 70 when you buy A on your first turn. The rest of the range was measured by hand.
 - How many regulars `regulars N` leaves, their names, the order in which they leave, how many leave after the results, and that a change counts as an arrival.
 - Winners and ties, that each player is as likely to go first, dropped connections and shutdown.
 
-The rules are in src/round.stet, the counting in src/odds.stet, the verdicts in src/verdict.stet, the regulars' choices in src/regular.stet and the proof of secrecy in src/stall_secrecy.stet. test/play.py plays a six-shopper round against the built server, recounts the odds by itself, times the commands, and plays 200 rounds against regulars.
+The rules are in src/round.stet, the counting in src/odds.stet, the verdicts in src/verdict.stet, the regulars' choices in src/regular.stet and the proof of secrecy in src/stall_secrecy.stet and src/stall_list_secrecy.stet. test/play.py plays six-shopper rounds against the built server, recounts the odds by itself, times the commands, and plays 200 rounds against regulars.
