@@ -41,24 +41,28 @@ You score 100 for your exact rank, or 30 if you're one off, plus the coins that 
 A purchase is **wise** if it was worth at least 30, and at least nine tenths as much as the best melon still on the stall. Any other is **lucky** if it won more than it was worth. A wise one that won less is also called unlucky.
 
 ## What's proved
-These hold for every call that returns. They cover a round and the stall where it's played, but not the network.
+The proofs cover a round and the stall where it's played, but not the network. They don't rule out a command crashing or never finishing.
 
 **The round**
 - All that any shopper has heard agrees with the round's ranking. No move changes that ranking, or the rank that anyone wants.
-- The counts behind the odds are exactly the number of rankings that fit the comparisons they're given, in all and for each melon at each rank.
+- The odds count exactly the rankings that fit what was heard, in all and for each melon at each rank.
 - A thump or an overhearing is free, and changes nothing, exactly when every ranking that fits what the shopper has heard gives the same answer. Otherwise that shopper alone pays its price and learns the answer. No other move costs or teaches anything.
-- A list is heard whole and in order, and each thump in it is free or paid for by that same rule, counting what came earlier in the list. It's refused, with no change, exactly when the shopper isn't shopping, a number isn't a thump's, or they lack a coin for each different pair that they couldn't yet work out. So a coin for each number is always enough, and a refusal doesn't depend on the answers.
-- Each paid thump is listed with the pair that was asked, and nothing else changes the list. Whoever overhears it gets the answer that its thumper got.
-- No two shoppers want the same rank, and no melon is sold twice. A purchase records exactly the melons that were unsold, and changes no other shopper.
-- Only the shopper whose turn it is can thump or buy, and the turn then goes to the next in order who's still shopping. The round never refuses a legal move, and a refused one changes nothing.
+- An `overhear` list is heard whole and in order. Each thump in it is free or paid for by that same rule, counting what came earlier in the list.
+- A list of two to ten numbers is refused exactly when the player isn't shopping, a number isn't a thump's, or they lack a coin for each different pair that they can't yet work out. So a coin for each number is always enough, and a refusal doesn't depend on the answers that were asked for.
+- Each paid thump is recorded with the pair that was asked, and that record never changes. Whoever overhears it gets the answer that its thumper got.
+- No two shoppers want the same rank, and no melon is sold twice. A purchase changes nothing about another shopper, and is judged against exactly the melons that were unsold at the time.
+- Only the shopper whose turn it is can thump or buy. After a paid thump or a purchase, the turn goes to the next in order who's still shopping. The round never refuses a legal move, and a refused one changes nothing.
 - Prizes, worth, scores, and whether a purchase was wise or lucky follow the rules above. Whether it was wise doesn't depend on the rank that it turned out to have.
-- The ranking and the wishes come from separate shuffles, in which each order comes from exactly one list of random draws. So all rankings are equally likely, if the system's random numbers are fair.
+- A deal makes all rankings equally likely, and draws the wishes separately, if the system's random numbers are fair. That `start` uses a fresh deal isn't proved.
 
 **The stall**
-- The only move that's made for a player is the one they gave, from their own seat. No command of theirs, nor their joining or leaving, spends another's coins, buys for them, or ends their turn or their shopping. Joining under a departed shopper's name doesn't give you their seat.
+- The only move that's made for a player is the one they gave, from their own seat. No command of theirs, nor their joining or leaving, spends another's coins, buys for them, or ends their turn or their shopping. (A second person's joining does start the clock.) Joining under a departed shopper's name doesn't give you their seat.
 - A list doesn't take a turn or move the clock. If the round refuses it, nobody else is told anything, and all that changes is the reply to whoever sent it.
 - Your odds, the answers in your `look` and your verdict are worked out from what you heard. Putting those into words is only tested.
-- Until a round ends, all that you're told depends only on your own wish and answers, and on what's public: who's there, which of them are regulars, the order of play, whose turn it is, who has run out of time, the thumped pairs, which thumps in a list are paid for, and each shopper's coins and purchase. That covers starting, joining, leaving, calling regulars, missed turns and every move and refusal at the stall. The results are only made once nobody is shopping. This says nothing of how long a reply takes, or of what you can infer from what's public (see NOTES.md).
+- Until a round ends, what you're told depends only on your own wish and answers, and on what's public. The results are only made once nobody is shopping.
+  - Public means who's there, which of them are regulars, the order of play, whose turn it is, who has run out of time, which pairs are thumped and which thumps are paid for, and each shopper's coins and purchase.
+  - The proof also treats everyone's commands as public. So it isn't proved that a free comparison goes unannounced, or that a refused move does, unless it's a list.
+  - It says nothing of how long a reply takes, or of what you can infer from what's public (see NOTES.md).
 - Everyone who's still shopping is at the stall, and has missed fewer than three turns. During a round the clock runs whenever two or more people are there. Ending a person's overdue turn passes it on, and counts it as missed.
 
 **The regulars**
@@ -66,7 +70,7 @@ These hold for every call that returns. They cover a round and the stall where i
 A regular's move goes through the same code as a person's, so all of the above holds with regulars in the round, and for them too.
 - The move that's made for a regular depends only on its own wish and answers, and on what's public. They use no dice.
 - Each of its moves either pays for news or buys an unsold melon that's worth the most by what it has heard, so its coins limit how many it makes. The clock never ends its turn.
-- Apart from the limit on arrivals, joining succeeds exactly when the stall has fewer than six people and the name is free. A newcomer sends away just enough regulars to make six, and none during a round.
+- Apart from the limit on arrivals, joining succeeds exactly when the stall has fewer than six people and the name is free. Between rounds, a newcomer sends away only as many regulars as are needed to get down to six players. During a round they send none away.
 - Between rounds there are at most six people and regulars, and `start` deals all of them in. No move, `start` or `regulars N` removes a person.
 
 ## What's only tested
@@ -76,7 +80,7 @@ A regular's move goes through the same code as a person's, so all of the above h
 - The amounts: starting coins, prices, prizes, and how much a wise purchase has to be worth. The proofs take them from the code.
 - That a connection reaches its own stall, and is sent what the stall tells it.
 - That others can't cut you off by flooding you with news, and that no command holds up the other stalls for long.
-- That the server ends a turn after 90 seconds, that a free thump doesn't buy time, and that a round of silent shoppers ends by itself.
+- That the server ends a turn after 90 seconds and puts you out no sooner than your third miss, that a free thump doesn't buy time, and that a round of silent shoppers ends by itself.
 - That the server takes a regular's turn within a second, and gives the results within five once no person is shopping, without holding up other stalls. It's tested with 100 stalls of five regulars finishing at once.
 - That regulars both thump and overhear, and that five average at least 70 when you buy A on your first turn. The rest of the range was measured by hand.
 - How many regulars `regulars N` leaves, their names, the order in which they leave, how many leave after the results, and that a change counts as an arrival.
