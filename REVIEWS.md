@@ -14,3 +14,17 @@
 3. **A stranger can put a lone player on the clock.** ann had no time limit among five regulars. eve joined and typed nothing, and 270 seconds later ann, who was away, was out with no score. Six silent connections also fill `market`, and may stay for three hours.
 4. **A dropped connection or a shutdown loses the round.** ann joined again at once under her name, and could only watch, as `ann went home with nothing`.
 5. **The five seconds for results don't hold at any size.** With five regulars at each stall, all finishing at once, the last results took 0.5 s for 100 stalls, 4.5 s for 1,000 and 13 s for 3,000.
+
+## 2027-01-08, at 03af4ee
+**No bug found.** This looked where the review above didn't. It was tried on the built server, except where it says otherwise:
+- 9,951 random rounds that mixed people and regulars, with people arriving, quitting and dropping mid-round, and taking the regulars' names. Each was replayed in a separate model. No regular paid for what it could work out, or passed over a better melon. Turns, coins, verdicts, winners and who made room all matched.
+- Over 5,000 rounds on one connection, in under 4 MB of memory. 14,936 stalls of regulars at once, with all but one then dropped together, and none of 2,000 that were looked at was left behind. A full server turned newcomers away, and a round went on.
+- 20,000 piped rounds, whose rankings were all different and evenly spread, as were the wishes. Three restarts gave three different deals.
+- The clock in real time: 15 thumps sent around the 90th second, a watcher coming and going, a shopper leaving at 85 seconds, a shopper who stopped reading, and a person put out among five regulars with three watchers.
+- Lines sent a byte at a time, a pause of 400 seconds in mid-line, a line of 200 MB, half-closed connections and an HTTP request. A `join` or `regulars N` that the limit on arrivals refused changed nothing.
+- The three silent hours and the 64 KB limit, on a simulated clock and network. Both work as NOTES.md says. A connection that dies without closing wasn't tried.
+
+**For the owner to decide,** beside the five above:
+1. **A stranger's flood slows the regulars at other stalls.** ann bought on her first turn among five regulars, while connections at other stalls piped `odds` without a pause. Her results took 1.2 s with 50 of those, 4.2 s with 200 and 17 s with 1,000, where NOTES.md promises five seconds. Each regular still moved within a second. It's gap 5 above, but one client can cause it.
+2. **A lone player does have a time limit, and isn't warned of it.** ann started a round alone and typed nothing for three simulated hours. She got `You've been quiet for too long. Goodbye.`, and went home with nothing. NOTES.md gives the three hours, but README.md and the game don't.
+3. **A client that sends a few bytes of its own first can't join.** `join ann` after telnet's option codes, or after a byte-order mark, got `! That isn't a command. Connect again, and type ...`, and the connection ended. The player typed the right thing, so following that advice wouldn't help.
