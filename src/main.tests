@@ -370,3 +370,23 @@ test "a stall closes with its regulars and its round when the last person leaves
     expect receive("again") == ""
   })
 }
+
+test "clients who all send lines nonstop get every answer, in order" with scenarios {
+  with_server(() => {
+    answers = [
+      ("thump\n", "! Name two melons from A to L, as in `thump A B`.\n"),
+      ("\n", ""),
+      ("regulars 0\n", "The stall already has 0 regulars.\n"),
+      ("{"x".repeat(300)}\n", "! That line is too long.\n"),
+      ("odds\n", "! Type `start` to begin a round first.\n"),
+    ]
+    lines = answers.map(each => each.0).join("").repeat(20) + "quit\n"
+    expected = answers.map(each => each.1).join("").repeat(20) + "Goodbye.\n"
+    for i in 0..3 { _ = send("p{i}", "join ann stall{i}\n") }
+    replies = simulate(only: [], () => tasks.map_index(3, i => {
+      write_bytes_until("p{i}", lines, 1m, reply => reply.is_closed()).bytes().utf8_lossy()
+    }))
+
+    expect replies == List.filled(3, expected)
+  })
+}

@@ -4,11 +4,24 @@ import asyncio
 import contextlib
 import itertools
 import os
+import re
 import subprocess
 
 PORT = int(os.environ["PORT"])
 FLOOD_SIZE = 200
 STALLS = (f"s{n}" for n in itertools.count())
+
+# What a flood sends first, and what it then sends over and over.
+AT_GATE, AT_STALL, IN_ROUND = "", "join eve {stall}\n", "join eve {stall}\nstart\n"
+ROUTINES = [
+    (AT_GATE, "help\njoin\n"),
+    (AT_STALL, f"dance\n\n{'x' * 300}\n"),
+    (AT_STALL, "x"),  # This line never ends.
+    (AT_STALL, "start\nbuy a\n"),
+    (AT_STALL, "regulars 5\nstart\nbuy a\nodds\n"),
+    (IN_ROUND, "thump a b\noverhear 1\noverhear 1 1\nlook\n"),
+    (AT_GATE, "\n"),  # This comes last, since the server is left with millions of lines to read.
+]
 
 
 class Client:
@@ -55,6 +68,21 @@ async def send_nonstop(opening, routine):
         await asyncio.gather(send(), read())
 
 
+async def send_one_at_a_time():
+    async with connect() as client:
+        await client.ask(f"join eve {next(STALLS)}\nstart", "Your turn")
+        while True:
+            await client.ask("odds", "worth")
+
+
+async def keep_reconnecting():
+    """No connection sends more than a person might paste."""
+    while True:
+        async with connect() as client:
+            lines = [f"join eve {next(STALLS)}", "start", *["odds"] * 17, "quit"]
+            await client.ask("\n".join(lines), "Goodbye.")
+
+
 @contextlib.asynccontextmanager
 async def flood(flooder, *args):
     tasks = []
@@ -96,9 +124,34 @@ async def others_play(seconds):
     )
 
 
+async def lines_are_answered(count, seconds):
+    """Sends so many lines at once, and expects every answer, in order."""
+    async with connect() as ann:
+        lines = [f"join ann {next(STALLS)}", "start", *["odds", "look"] * count][:count - 1]
+        told = await within(seconds, f"{count} lines", ann.ask("\n".join(lines + ["quit"]), "Goodbye."))
+    answers = {"join": "You're at", "start": "A dozen", "odds": "Rankings", "look": "You're at"}
+    assert re.findall("|".join(answers.values()), told) == [answers[line.split()[0]] for line in lines]
+
+
 async def odds_keep_nobody_out():
-    async with flood(send_nonstop, "join eve {stall}\nstart\n", "odds\n"):
+    async with flood(send_nonstop, IN_ROUND, "odds\n"):
         await others_play(10)
+        await lines_are_answered(20, seconds=0.5)
+        await lines_are_answered(50, seconds=30)
+
+
+async def no_flood_keeps_anybody_out():
+    kinds = [(send_one_at_a_time,), (keep_reconnecting,)] + [(send_nonstop, *each) for each in ROUTINES]
+    for flooder, *args in kinds:
+        print("flooding:", flooder.__name__, args, flush=True)
+        async with flood(flooder, *args):
+            await others_play(1)
+
+    # A new command has to be tried too. Only keep_reconnecting can repeat `quit`.
+    async with connect() as client:
+        listed = re.findall(r"^  (\w+)", await client.ask("help\nquit", "Goodbye."), re.MULTILINE)
+    tried = {word for _, routine in ROUTINES for word in routine.split()}
+    assert set(listed) - tried == {"quit"}, listed
 
 
 def main():
@@ -107,6 +160,7 @@ def main():
     try:
         assert server.stdout.readline().startswith("listening on")
         asyncio.run(odds_keep_nobody_out())
+        asyncio.run(no_flood_keeps_anybody_out())
         server.terminate()
         assert server.wait(10) == 0
     finally:
