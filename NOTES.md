@@ -17,6 +17,7 @@
 10. A regular never keeps a person out of a seat at a stall or in a round, and never holds up a round.
 11. A refused `overhear` list changes nothing, and nobody else is told of it.
 12. `overhear N` with one number is never answered as a list. It gets one line, as in `D sounds deeper than C, so it's riper. You have 23 coins left.`
+13. A flood at other stalls doesn't keep me from joining or playing.
 
 ## Other rules
 - Nothing is saved, and there are no accounts. Scores don't carry over between rounds.
@@ -42,4 +43,6 @@
 - Chances and worths are shown rounded down. Verdicts use the exact numbers.
 - Equal scores tie, and a round with one shopper names no winner.
 - A refusal begins with `! `. Before `join`, a line that isn't a command or is over 256 bytes ends the connection. After it, such a line is only refused.
+- Under a flood of 200 connections, a newcomer has the greeting and the reply to `join` within two seconds, and other stalls' results still come within five.
+- A connection may send 25 lines at once, and then one a second. While it's over that pace, or has more than 25 lines waiting, its lines take turns with those of every other such connection. None is refused for that, and each is answered in order.
 - A connection ends after 5 silent minutes before `join`, or 3 silent hours after it, or when it's 64 KB behind in reading.

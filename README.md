@@ -80,6 +80,8 @@ A regular's move goes through the same code as a person's, so all of the above h
 - The amounts: starting coins, prices, prizes, and how much a wise purchase has to be worth. The proofs take them from the code.
 - That a connection reaches its own stall, and is sent what the stall tells it.
 - That others can't cut you off by flooding you with news, and that no command holds up the other stalls for long.
+- That during a flood from 200 connections at other stalls, you can join within two seconds and have your results within five. It's tested with every command, and with a flood that keeps reconnecting.
+- That a client who sends lines nonstop gets every answer in order, though it may have to wait, and that twenty pasted lines take under half a second while 200 connections pipe `odds`. They can take a second or more in a flood that keeps reconnecting.
 - That the server ends a turn after 90 seconds and puts you out no sooner than your third miss, that a free thump doesn't buy time, and that a round of silent shoppers ends by itself.
 - That the server takes a regular's turn within a second, and gives the results within five once no person is shopping, without holding up other stalls. It's tested with 100 stalls of five regulars finishing at once.
 - That regulars both thump and overhear, and that five average at least 70 when you buy A on your first turn. The rest of the range was measured by hand.

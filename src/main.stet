@@ -7,6 +7,7 @@ import net
 import tasks
 import server/listener
 import ./market { Market }
+import ./pace { SlowLane }
 import ./talk
 
 data Options is cli.Cli {
@@ -16,7 +17,7 @@ data Options is cli.Cli {
 // The exit code is 2 for a bad option, and 1 for any other failure.
 fn main() {
   Options { listen: address } = cli.read<Options>("melons")
-  with Market = market.new() {
+  with Market = market.new(), SlowLane = pace.new_slow_lane() {
     has_listened = listener.serve(
       address.host,
       address.port,

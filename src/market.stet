@@ -2,7 +2,7 @@
 import rate_limit { Bucket, BucketLimit }
 import shared_state { SharedState, Table, Tx, Visitor }
 import tasks
-import ./command { Action, Name }
+import ./command { Action, Name, max_regulars }
 import ./stall { Outbox, Stall, TurnedAway }
 
 const stall_changed = tasks.Notify.new()
@@ -84,14 +84,14 @@ fn end_overdue_turn(stall_name: Str, now: MonotonicTime) {
   })
 }
 
-// Goes round the stalls a turn at a time, so that none waits for another's whole round. The
+// Goes round the stalls a lap at a time, so that none waits for another's whole round. The
 // sleep keeps a turn that panics from being tried again without a break.
 fn play_regulars() {
   while tasks.sleep(1ms) is :woke
       and regular_is_due.wait_until(() => not awaiting_regulars().is_empty()) {
     due = awaiting_regulars()
     tasks.each_index(due.size, max_tasks: max_regulars_moving, at => {
-      tasks.isolated(() => take_regulars_turn(due[at])) catch why {
+      tasks.isolated(() => take_regulars_lap(due[at])) catch why {
         Log.line("couldn't take a regular's turn: {why}")
       }
 
@@ -107,13 +107,17 @@ fn awaiting_regulars() -> List<Text> {
   )
 }
 
-// A turn is any overhearing, and then a thump or a purchase. The last shopper takes all of its
-// turns.
-fn take_regulars_turn(stall_name: Str) {
+// Every busy connection gets a line answered between two calls, so one turn for each call would be
+// too slow in a flood. A turn is any overhearing, and then a thump or a purchase. The last shopper
+// takes all of its turns.
+fn take_regulars_lap(stall_name: Str) {
   shared_state.change(Market, (state, tx) => {
     edit stall = state.stalls.get_to_edit(stall_name) else return  // Everyone may have just left.
-    mover = stall.regular_to_move() else return
-    while stall.regular_to_move() == mover { stall.move_regular() }
+    for _ in 0..max_regulars {
+      mover = stall.regular_to_move() else break
+      while stall.regular_to_move() == mover { stall.move_regular() }
+    }
+
     wake_for(edit tx, stall_name, stall)
   })
 }

@@ -4,6 +4,7 @@ import tasks
 import server/listener
 import ./command
 import ./market { Place }
+import ./pace { Pace }
 import ./shopper { overhearing_price, thump_price }
 import ./verdict { exact_prize, near_prize }
 
@@ -15,6 +16,7 @@ const stall_idle_timeout = 3h
 pub const options: listener.Options = listener.Options {
   idle_timeout: 5m,
   shutdown_timeout: 4s,
+  queues_new_callers: false,  // A flood keeps the server busy, so that queue would never move.
   files_per_connection: 0,
   memory_per_connection: 160 << 10,  // A full outbox that's being sent, and another that's filling.
   limits: tasks.Limits { cpu: :per_slice(10s), memory: 4 << 20 },
@@ -45,16 +47,18 @@ const help = """
 
 pub fn handle_connection(edit connection: listener.Connection) {
   connection.send("{greeting}\n")
-  place = wait_at_gate(edit connection) else return
+  var pace = Pace()
+  place = wait_at_gate(edit connection, edit pace) else return
   connection.idle_timeout = stall_idle_timeout
-  visit_stall(edit connection, place)
+  visit_stall(edit connection, edit pace, place)
 }
 
 // Returns none if the connection should end instead.
-fn wait_at_gate(edit connection: listener.Connection) -> Place? {
+fn wait_at_gate(edit connection: listener.Connection, edit pace: Pace) -> Place? {
   loop {
     connection.mark_idle()
     line = connection.read_line(max_line_size).utf8_lossy()
+    pace.wait_for_turn(edit connection)
     if line.is_blank() { continue }
     request = command.parse(line) catch mistake {
       // This client may be speaking some other protocol.
@@ -85,14 +89,14 @@ fn wait_at_gate(edit connection: listener.Connection) -> Place? {
 }
 
 // No slip of the fingers ends the connection here, since that would cost the player their round.
-fn visit_stall(edit connection: listener.Connection, place: Place) {
+fn visit_stall(edit connection: listener.Connection, edit pace: Pace, place: Place) {
   loop {
     outbox = place.take_outbox()
     connection.send(outbox.text)
     if outbox.is_last { return }
 
     connection.mark_idle()
-    line = read_line_or_news(edit connection, place) else continue
+    line = read_line_or_news(edit connection, edit pace, place) else continue
     if line.is_blank() { continue }
     request = command.parse(line) catch mistake {
       refuse(edit connection, mistake.advice)
@@ -109,18 +113,21 @@ fn visit_stall(edit connection: listener.Connection, place: Place) {
 }
 
 // Returns none if there's something to send first, or if the line was too long.
-fn read_line_or_news(edit connection: listener.Connection, place: Place) -> Text? {
+fn read_line_or_news(edit connection: listener.Connection, edit pace: Pace, place: Place) -> Text? {
   line = connection.read_line_or(
     max_line_size,
     place.changes(),
     () => place.has_output(),
   ) catch :too_long {
     connection.skip_line()
+    pace.wait_for_turn(edit connection)
     refuse(edit connection, "That line is too long.")
     return none
   }
 
-  (try line).utf8_lossy()
+  text = (try line).utf8_lossy()
+  pace.wait_for_turn(edit connection)
+  text
 }
 
 fn refuse(edit connection: listener.Connection, advice: Str) { connection.send("! {advice}\n") }
