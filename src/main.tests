@@ -1,4 +1,5 @@
 // These tests run the real main on a simulated network and clock.
+import codec
 import tasks
 import server/scenarios { checkpoint, close, send_sigterm, wait, write_bytes, write_bytes_until }
 
@@ -388,5 +389,37 @@ test "clients who all send lines nonstop get every answer, in order" with scenar
     }))
 
     expect replies == List.filled(3, expected)
+  })
+}
+
+const byte_order_mark: List<u8> = [0xEF, 0xBB, 0xBF]
+const option_code: List<u8> = [0xFF, 0xFD, 0x03]
+const not_a_command = "! That isn't a command. Connect again, and type `join NAME`.\n"
+
+// Opens a connection with these bytes. Returns what follows the greeting, and whether it has ended.
+fn open_with(connection: Str, bytes: [u8]) -> (Text, Bool) {
+  reply = write_bytes(connection, bytes, 1s)
+  told = reply.bytes().utf8_lossy()
+  (told.cut_text("or `help`.\n").1 else panic("no greeting"), reply.is_closed())
+}
+
+test "a player can join after telnet's option codes or a byte-order mark" with scenarios {
+  with_server(() => {
+    codes = codec.from_hex("FFFB1FFFFB20FFFB18FFFB27FFFD01FFFB03FFFD03") else panic("bad hex")
+    expect open_with("ann", concat([codes, "join ann porch\r\n"])).0 == """
+      You're at the porch stall. Here now: ann.
+      Type `start` when everyone's here. You can play alone. For rivals, type `regulars N`.
+
+      """
+    (told, _) = open_with("bob", concat([byte_order_mark, "join bob porch\n"]))
+    expect told.starts_with("You're at the porch stall. Here now: ann, bob.\n")
+  })
+}
+
+test "after an option code, a blank line is still ignored, and HTTP still refused" with scenarios {
+  with_server(() => {
+    expect open_with("cy", concat([option_code, "\n"])) == ("", false)
+    expect send("cy", "join cy yard\n").starts_with("You're at the yard stall.")
+    expect open_with("web", concat([option_code, "GET / HTTP/1.1\r\n"])) == (not_a_command, true)
   })
 }
