@@ -423,3 +423,49 @@ test "after an option code, a blank line is still ignored, and HTTP still refuse
     expect open_with("web", concat([option_code, "GET / HTTP/1.1\r\n"])) == (not_a_command, true)
   })
 }
+
+type OptionVerb = u8 where 251 <= it <= 254
+type OptionByte = u8 where it != '\n'
+
+test "a first line is answered in the same way, whatever codes and mark come before it" (
+  codes: List<(OptionVerb, OptionByte)>,
+  mark_at: u8?,
+) with scenarios {
+  var parts = codes.first_items(70).map(((verb, option)) => concat([[u8(255), verb, option]]))
+  if mark_at is some(at) { parts.insert(Int(at) % (parts.size + 1), byte_order_mark) }
+  with_server(() => {
+    for line in ["join ann\n", "JOIN ann porch\r\n", "join\n", "help\n", "\n", "\r\n", "EHLO x\n"] {
+      plain = open_with("client", line)
+      close("client")
+      expect open_with("client", concat([parts.join([]), line])) == plain
+      close("client")
+    }
+  })
+}
+
+test "an option code may end in any byte but a newline, even a carriage return" with scenarios {
+  with_server(() => {
+    for option in 0..=255 {
+      expect open_with("client", [255, 253, u8(option), '\n'])
+        == if option == '\n' { (not_a_command, true) } else { ("", false) }
+      close("client")
+    }
+  })
+}
+
+test "nothing else is ignored, and nor is a code after the start of the first line" with scenarios {
+  with_server(() => {
+    for hex in ["FFFA03", "FFFF03", "FEFD03", "EFBB", "20FFFD03", "0AFFFD03", "0AEFBBBF"] {
+      before = codec.from_hex(hex) else panic("bad hex")
+      expect open_with(hex, concat([before, "join ann\n"])) == (not_a_command, true)
+    }
+  })
+}
+
+test "the codes and the mark count toward the line's 256 bytes" with scenarios {
+  with_server(() => {
+    line = concat([byte_order_mark, option_code, "quit".pad_end(250)])
+    expect open_with("fits", concat([line, "\r\n"])) == ("Goodbye.\n", true)
+    expect open_with("long", concat([line, " \r\n"])) == ("! That line is too long.\n", true)
+  })
+}
