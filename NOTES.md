@@ -43,6 +43,7 @@
 - Chances and worths are shown rounded down. Verdicts use the exact numbers.
 - Equal scores tie, and a round with one shopper names no winner.
 - A refusal begins with `! `. Before `join`, a line that isn't a command or is over 256 bytes ends the connection. After it, such a line is only refused.
+- At the start of a connection's first line, one UTF-8 byte-order mark and any telnet option codes before or after it are ignored, and not answered. A code is byte 255, one from 251 to 254, and any but a newline. They count toward the line's 256 bytes.
 - Under a flood of 200 connections, a newcomer has the greeting and the reply to `join` within two seconds, and other stalls' results still come within five.
 - A connection may send 25 lines at once, and then one a second. While it's over that pace, or has more than 25 lines waiting, its lines take turns with those of every other such connection. None is refused for that, and each is answered in order.
 - A connection ends after 5 silent minutes before `join`, or 3 silent hours after it, or when it's 64 KB behind in reading.

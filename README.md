@@ -74,7 +74,7 @@ A regular's move goes through the same code as a person's, so all of the above h
 - Between rounds there are at most six people and regulars, and `start` deals all of them in. No move, `start` or `regulars N` removes a person.
 
 ## What's only tested
-- Reading what players type, which includes refusing a list that's too long or holds something other than numbers.
+- Reading what players type, which includes skipping telnet's option codes and a byte-order mark at the start, and refusing a list that's too long or holds something other than numbers.
 - The wording and layout of what players are shown, including a list's bill, and that each paid thump and overhearing is announced.
 - That the stall passes each move on to the round, and tells the player the answer that the round gave.
 - The amounts: starting coins, prices, prizes, and how much a wise purchase has to be worth. The proofs take them from the code.

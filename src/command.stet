@@ -43,6 +43,20 @@ fn is_name(word: Str) -> Bool {
   1 <= word.size <= max_name_size and word.bytes.all(byte => byte is 'a'..='z' | '0'..='9')
 }
 
+const byte_order_mark: List<u8> = [0xEF, 0xBB, 0xBF]
+
+// Some clients begin their first line with telnet's option codes, a byte-order mark, or both.
+pub fn skip_preamble(line: [u8]) -> [u8] {
+  rest = skip_option_codes(line)
+  skip_option_codes(rest.strip_prefix(byte_order_mark) else rest)
+}
+
+fn skip_option_codes(line: [u8]) -> [u8] {
+  var rest = line
+  while rest is [255, 251..=254, _, ..] { rest = rest[3..] }
+  rest
+}
+
 // Capitals and extra spaces make no difference.
 pub fn parse(line: Str) -> Command fails Mistake {
   lowered = line.lower_ascii()

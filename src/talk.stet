@@ -55,9 +55,11 @@ pub fn handle_connection(edit connection: listener.Connection) {
 
 // Returns none if the connection should end instead.
 fn wait_at_gate(edit connection: listener.Connection, edit pace: Pace) -> Place? {
+  var is_first = true
   loop {
     connection.mark_idle()
-    line = connection.read_line(max_line_size).utf8_lossy()
+    line = read_line_at_gate(edit connection, is_first)
+    is_first = false
     pace.wait_for_turn(edit connection)
     if line.is_blank() { continue }
     request = command.parse(line) catch mistake {
@@ -86,6 +88,15 @@ fn wait_at_gate(edit connection: listener.Connection, edit pace: Pace) -> Place?
       }
     }
   }
+}
+
+fn read_line_at_gate(edit connection: listener.Connection, is_first: Bool) -> Text {
+  var line = connection.read_line(max_line_size)
+  if not is_first { return line.utf8_lossy() }
+
+  // This may be an option code's last byte. If it isn't, it's read as a space.
+  if connection.had_crlf { line.push('\r') }
+  command.skip_preamble(line).utf8_lossy()
 }
 
 // No slip of the fingers ends the connection here, since that would cost the player their round.
