@@ -130,6 +130,53 @@ test "a list that costs too much is refused whole, and a shorter one can take th
   expect stall.ask("ann", "overhear 2 4").ends_with("That cost 2 coins. You have 0 coins left.\n")
 }
 
+const no_coins_advice = "! You can't afford that. Buying a melon needs no coins.\n"
+
+// Bob has thumped A and B (#1), B and C (#3) and A and C (#5). Ann has 2 coins, and has heard
+// nothing of those three, which are the greenest, in the order given.
+fn stall_with_poor_ann(greenest: [Melon]) -> Stall {
+  var stall = stall_with(greenest + all_melons[3..])
+  stall.current_round().skip_turn()
+  for (bobs, anns) in [("a b", "d l"), ("b c", "d k"), ("a c", "d j")] {
+    _ = stall.ask("bob", "thump {bobs}")
+    _ = stall.ask("ann", "thump {anns}")
+  }
+
+  for pair in ["d i", "d h", "d g", "d f", "e l", "e k", "e j", "e i", "e h", "e g", "e f"] {
+    stall.current_round().skip_turn()
+    _ = stall.ask("ann", "thump {pair}")
+  }
+
+  for name in stall.names() { _ = stall.take_outbox(name) }
+
+  expect stall.current_round().thumps.size == 17
+  stall
+}
+
+test "a list that's too dear says how many coins it needs" {
+  // In the other two orders, bob's third thump would have been free, and so had no number.
+  orders: List<List<Melon>> = [[0, 2, 1], [2, 0, 1], [1, 0, 2], [1, 2, 0]]
+  var stall = stall_with_poor_ann(orders[each(0..4)])
+  before = stall
+  expect stall.ask("ann", each("overhear 1 3 5", "overhear 1 1 3 5"))
+    == "! That list needs 3 coins in hand, and you have 2. Try a shorter one.\n"
+  expect stall == before
+
+  _ = stall.ask("ann", "overhear 1")
+  expect stall.ask("ann", "overhear 1 3 5")
+    == "! That list needs 2 coins in hand, and you have 1. Try a shorter one.\n"
+  stall.current_round().skip_turn()
+  expect stall.ask("ann", "thump k l") == no_coins_advice
+  expect stall.ask("ann", "overhear 1 5").ends_with("That cost 1 coin. You have 0 coins left.\n")
+}
+
+test "a shopper with no coins isn't told to try a shorter list" {
+  var stall = stall_with_poor_ann([0, 2, 1])
+  stall.current_round().skip_turn()
+  expect stall.ask("ann", "thump k l").contains("You have 0 coins left.")
+  expect stall.ask("ann", each("overhear 3 5", "overhear 3")) == no_coins_advice
+}
+
 test "neither a watcher nor a buyer can overhear a list" {
   var stall = stall_after()
   _ = stall.ask("ann", "buy a")
