@@ -177,6 +177,57 @@ test "a shopper with no coins isn't told to try a shorter list" {
   expect stall.ask("ann", each("overhear 3 5", "overhear 3")) == no_coins_advice
 }
 
+// The different pairs among these thumps that a look shows no answer for.
+fn unanswered_pairs(look: Str, numbers: [Int]) -> Int {
+  var pairs = Set<Text>()
+  for line in look.lines() {
+    [label, a, "?", b, _] = line.words().list() else continue
+    if numbers.any(number => label == "#{number}") { pairs.add([a, b].sorted().join("")) }
+  }
+
+  pairs.size
+}
+
+test "a refused list's advice agrees with what the shopper can see, and is worth following" {
+  var rng = random.new(1), ranking = all_melons, purses = Set<Int>()
+  for _ in 0..50 {
+    rng.shuffle(edit ranking)
+    var stall = stall_with(ranking)
+    for _ in 0..40 {
+      seat = stall.current_round().turn else panic("nobody buys")
+      name = stall.names()[seat]
+      stall.act(name, :play(:thump(all_melons[rng.below(12)], all_melons[rng.below(12)])))
+      if stall.current_round().turn == seat { stall.current_round().skip_turn() }
+      coins = stall.current_round().shoppers[seat].coins
+      if coins > 6 { continue }
+
+      numbers =
+        List.filled_by(2 + rng.below(9), _ => 1 + rng.below(stall.current_round().thumps.size))
+      needed = unanswered_pairs(stall.ask(name, "look"), numbers)
+      before = stall
+      reply = stall.ask(name, "overhear {numbers.map(number => "{number}").join(" ")}")
+      if needed <= coins {
+        expect reply.contains("That cost ")
+        continue
+      }
+
+      expect stall == before
+      purses.add(coins)
+      var trial = copy stall
+      is_shorter_worthwhile =
+        numbers.any(number => trial.ask(name, "overhear {number}").contains("so it's riper"))
+      expect reply
+        == if is_shorter_worthwhile {
+          "! That list needs {needed} coins in hand, and you have {coins}. Try a shorter one.\n"
+        } else {
+          no_coins_advice
+        }
+    }
+  }
+
+  expect purses.has_all(Set.of([0, 1, 2, 3]))
+}
+
 test "neither a watcher nor a buyer can overhear a list" {
   var stall = stall_after()
   _ = stall.ask("ann", "buy a")
