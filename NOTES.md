@@ -15,7 +15,7 @@
 8. A regular never cheats. What it does depends only on its own wish, what it has heard, and what every player can see. It never uses the ranking, another's wish or another's answers, even another regular's.
 9. Every rule that holds for a person's round holds with regulars in it, for them as well.
 10. A regular never keeps a person out of a seat at a stall or in a round, and never holds up a round.
-11. A refused `overhear` list changes nothing, and nobody else is told of it.
+11. A refused `overhear` list changes nothing, and nobody else is told of it. Its words depend only on what I already knew.
 12. `overhear N` with one number is never answered as a list. It gets one line, as in `D sounds deeper than C, so it's riper. You have 23 coins left.`
 13. A flood at other stalls doesn't keep me from joining or playing.
 
@@ -37,6 +37,7 @@
 - Everyone sees who pays to overhear which thump, and each shopper's coins until they buy or go home. A free comparison isn't announced or numbered. What you can infer from a rival's paying is part of the game, so rule 4 is about what the server says.
 - An `overhear` list is heard in the order typed. A thump in it is free if it follows from what the shopper has heard by then, as a repeat does.
 - A list is refused whole if it has over ten numbers, if anything in it isn't a thump's number, or unless the shopper has a coin for each different pair in it that they can't yet work out.
+- A list that's refused for want of coins gets `! That list needs 3 coins in hand, and you have 2. Try a shorter one.`, where the first number counts those pairs. A shopper with no coins gets `! You can't afford that. ...`, as for a thump or a single `overhear`.
 - A list gets one announcement, of the thumps that were paid for, or none if all were free. The shopper then gets a line for every number typed, and the bill.
 - A shopper can see their odds at any time, for nothing. They use only what that shopper heard, and not what could be guessed from the others' moves.
 - A sold melon can't be thumped, but its earlier thumps can be overheard. Its rank stays secret until the end, and it still counts in the odds.

@@ -48,7 +48,7 @@ The proofs cover a round and the stall where it's played, but not the network. T
 - The odds count exactly the rankings that fit what was heard, in all and for each melon at each rank.
 - A thump or an overhearing is free, and changes nothing, exactly when every ranking that fits what the shopper has heard gives the same answer. Otherwise that shopper alone pays its price and learns the answer. No other move costs or teaches anything.
 - An `overhear` list is heard whole and in order. Each thump in it is free or paid for by that same rule, counting what came earlier in the list.
-- A list of two to ten numbers is refused exactly when the player isn't shopping, a number isn't a thump's, or they lack a coin for each different pair that they can't yet work out. So a coin for each number is always enough, and a refusal doesn't depend on the answers that were asked for.
+- A list of two to ten numbers is refused exactly when the player isn't shopping, a number isn't a thump's, or they lack a coin for each different pair that they can't yet work out. So a coin for each number is always enough, and a refusal doesn't depend on the answers that were asked for. If the player has some coins but too few, the refusal holds the number of those pairs and the number of their coins.
 - Each paid thump is recorded with the pair that was asked, and that record never changes. Whoever overhears it gets the answer that its thumper got.
 - No two shoppers want the same rank, and no melon is sold twice. A purchase changes nothing about another shopper, and is judged against exactly the melons that were unsold at the time.
 - Only the shopper whose turn it is can thump or buy. After a paid thump or a purchase, the turn goes to the next in order who's still shopping. The round never refuses a legal move, and a refused one changes nothing.

@@ -68,13 +68,26 @@ pub type Round {
     every shopper in @shoppers { not shopper.is_shopping() }
   }
 
-pub table Refusal | advice: Str {
-  not_shopping    | "You aren't shopping in this round."
-  not_your_turn   | "It isn't your turn."
-  same_melon      | "Thump two different melons."
-  sold            | "That melon has been sold."
-  too_poor        | "You can't afford that. Buying a melon needs no coins."
-  no_such_thump   | "There's no thump with that number. `look` lists them."
+pub type Refusal =
+  | not_shopping
+  | not_your_turn
+  | same_melon
+  | sold
+  | too_poor
+  | list_too_dear(needed: Int, coins: Int)
+  | no_such_thump
+
+pub fn Refusal.advice(self) -> Text {
+  match self {
+    :not_shopping => "You aren't shopping in this round."
+    :not_your_turn => "It isn't your turn."
+    :same_melon => "Thump two different melons."
+    :sold => "That melon has been sold."
+    :too_poor => "You can't afford that. Buying a melon needs no coins."
+    :list_too_dear(needed, coins) =>
+      "That list needs {needed} coins in hand, and you have {coins}. Try a shorter one."
+    :no_such_thump => "There's no thump with that number. `look` lists them."
+  }
 }
 
 pub data Hearing { comparison: Comparison, is_free: Bool }
@@ -278,9 +291,10 @@ fn Round.check_list(self, seat: Seat, numbers: [Int]) fails Refusal {
   own = @shoppers[seat]
   if not own.is_shopping() { fail Refusal.not_shopping }
   if not numbers.all(number => 1 <= number <= @thumps.size) { fail Refusal.no_such_thump }
-  if own.coins < overhearing_price * count_open_pairs(own, @thumps, numbers) {
-    fail Refusal.too_poor
-  }
+  needed = overhearing_price * count_open_pairs(own, @thumps, numbers)
+  if own.coins >= needed { return }
+  if own.coins == 0 { fail Refusal.too_poor }  // A shorter list wouldn't help.
+  fail Refusal.list_too_dear(needed, own.coins)
 }
 
 // How many different pairs of melons there are that the shopper can't yet compare.

@@ -203,12 +203,12 @@ test "a list that the shopper might not afford is refused, whatever its answers 
   if each(false, true) { ranking.swap(1, 2) }
   var round = round_with([(0, 2), (0, 1), (1, 2)], 2, ranking)
   before = round
-  expect round.overhear_list(ann, [2, 3, 1]) fails :too_poor
+  expect round.overhear_list(ann, [2, 3, 1]) fails :list_too_dear(3, 2)
   expect round == before
 }
 
 test "a list does what its numbers would do one by one, or else nothing" {
-  var rng = random.new(1), ranking = all_melons, refusals = Set<Refusal>()
+  var rng = random.new(1), ranking = all_melons, refusals = Set<Text>()
   for _ in 0..100 {
     rng.shuffle(edit ranking)
     var round = Round(ranking, [("ann", 4), ("bob", 5), ("cy", 6)])
@@ -222,8 +222,9 @@ test "a list does what its numbers would do one by one, or else nothing" {
       var singly = copy round
       overheard = round.overhear_list(seat, numbers) catch refusal {
         expect round == singly
-        expect refusal is not :too_poor or round.shoppers[seat].coins < Set.of(numbers).size
-        refusals.add(refusal)
+        expect refusal is not :too_poor | :list_too_dear(_, _)
+          or round.shoppers[seat].coins < Set.of(numbers).size
+        refusals.add("{refusal}".cut('(').0)
         continue
       }
 
@@ -233,5 +234,5 @@ test "a list does what its numbers would do one by one, or else nothing" {
     }
   }
 
-  expect refusals == Set.of([Refusal.not_shopping, Refusal.no_such_thump, Refusal.too_poor])
+  expect refusals.keys().sorted() == ["list_too_dear", "no_such_thump", "not_shopping", "too_poor"]
 }

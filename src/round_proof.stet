@@ -10,7 +10,9 @@ pub spec fn can_overhear(own: Shopper, thumps: [Thump], numbers: [Int]) -> Bool 
 
 pub spec fn why_refused(own: Shopper, thumps: [Thump], numbers: [Int]) -> Refusal {
   if not own.is_shopping() { return :not_shopping }
-  if are_listed(thumps, numbers) { :too_poor } else { :no_such_thump }
+  if not are_listed(thumps, numbers) { return :no_such_thump }
+  if own.coins == 0 { return :too_poor }
+  :list_too_dear(overhearing_price * coins_needed(own, thumps, numbers, numbers.size), own.coins)
 }
 
 spec fn are_listed(thumps: [Thump], numbers: [Int]) -> Bool {

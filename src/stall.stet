@@ -212,7 +212,7 @@ pub fn Stall.act(edit self, name: Str, action: Action) {
     :start | :regulars(_) => @tell(name, "! A round is under way.")
     :look => @tell(name, @look(name))
     :play(_) if @round is none => @tell(name, "! Type `start` to begin a round first.")
-    :play(move) => @play(name, move) catch refusal { @tell(name, "! {refusal.advice}") }
+    :play(move) => @play(name, move) catch refusal { @tell(name, "! {refusal.advice()}") }
   }
 }
 

@@ -107,7 +107,7 @@ test "only the thumps in a list that were paid for are announced and billed" {
 // Checks that the line gets this advice, and that nothing else comes of it.
 fn Stall.expect_refusal(edit self, name: Str, line: Str, refusal: Refusal) {
   before = self
-  expect @ask(name, line) == "! {refusal.advice}\n"
+  expect @ask(name, line) == "! {refusal.advice()}\n"
   expect self == before
 }
 
@@ -126,7 +126,7 @@ test "a list that costs too much is refused whole, and a shorter one can take th
   }
 
   _ = stall.news("ann")
-  stall.expect_refusal("ann", "overhear 2 4 6", :too_poor)
+  stall.expect_refusal("ann", "overhear 2 4 6", :list_too_dear(3, 2))
   expect stall.ask("ann", "overhear 2 4").ends_with("That cost 2 coins. You have 0 coins left.\n")
 }
 
@@ -190,8 +190,9 @@ fn unanswered_pairs(look: Str, numbers: [Int]) -> Int {
 
 test "a refused list's advice agrees with what the shopper can see, and is worth following" {
   var rng = random.new(1), ranking = all_melons, purses = Set<Int>()
-  for _ in 0..50 {
+  for _ in 0..200 {
     rng.shuffle(edit ranking)
+    few_coins = rng.below(6)  // A shopper who overheard any sooner would have little left to ask.
     var stall = stall_with(ranking)
     for _ in 0..40 {
       seat = stall.current_round().turn else panic("nobody buys")
@@ -199,7 +200,7 @@ test "a refused list's advice agrees with what the shopper can see, and is worth
       stall.act(name, :play(:thump(all_melons[rng.below(12)], all_melons[rng.below(12)])))
       if stall.current_round().turn == seat { stall.current_round().skip_turn() }
       coins = stall.current_round().shoppers[seat].coins
-      if coins > 6 { continue }
+      if coins > few_coins { continue }
 
       numbers =
         List.filled_by(2 + rng.below(9), _ => 1 + rng.below(stall.current_round().thumps.size))
@@ -225,7 +226,7 @@ test "a refused list's advice agrees with what the shopper can see, and is worth
     }
   }
 
-  expect purses.has_all(Set.of([0, 1, 2, 3]))
+  expect [0, 1, 2, 3].filter(coins => not purses.has(coins)) == []
 }
 
 test "neither a watcher nor a buyer can overhear a list" {
@@ -551,6 +552,8 @@ fn random_event(edit rng: random.Rng, stall: Stall) -> Event {
     23..=30 => :acts(anyone, :look)
     31..=80 => :acts(anyone, :play(:overhear(rng.below(12))))
     81..=95 => :acts(anyone, :play(:overhear_list(List.filled_by(3, _ => rng.below(12)))))
+    96..=145 if stall.round is some(round) and round.shoppers.any(each => each.coins == 1) =>
+      :acts(who, :play(:overhear_list(List.filled_by(10, back => round.thumps.size - back))))
     else => :acts(who, :play(:thump(melon, other)))
   }
 }
@@ -621,11 +624,20 @@ test "until the melons are cut open, nothing that a player is told depends on ot
     "so it's free",
     " and #",
     "That cost ",
+    "That list needs ",
     " > ",
     " ? ",
     "Rankings that fit",
     "A round is under way",
   ]
   expect kinds.filter(kind => not told.contains(kind)) == []
-  expect Refusal.all.filter(refusal => not told.contains(refusal.advice)) == []
+  refusals: List<Refusal> = [
+    :not_shopping,
+    :not_your_turn,
+    :same_melon,
+    :sold,
+    :too_poor,
+    :no_such_thump,
+  ]
+  expect refusals.filter(refusal => not told.contains(refusal.advice())) == []
 }

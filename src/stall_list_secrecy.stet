@@ -116,7 +116,7 @@ fn Stall.hear_or_refuse(
   numbers: ThumpNumbers,
 ) -> List<Overheard> {
   @current_round().overhear_list(seat, numbers) catch refusal {
-    @tell(name, "! {refusal.advice}")
+    @tell(name, "! {refusal.advice()}")
     []
   }
 }

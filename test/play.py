@@ -63,8 +63,10 @@ class Player:
         """Overhears the thumps in one line. `pairs` has the melons of each thump so far."""
         command = f"overhear {' '.join(map(str, numbers))}"
         asked = [frozenset(pairs[number - 1]) for number in numbers]
-        if sum(self.is_news(*pair) for pair in set(asked)) > self.coins:
-            assert "! You can't afford that." in self.ask(command, "! ")
+        needed = sum(self.is_news(*pair) for pair in set(asked))
+        if needed > self.coins:
+            too_dear = f"! That list needs {needed} coins in hand, and you have {self.coins}."
+            assert (too_dear if self.coins else "! You can't afford that.") in self.ask(command, "! ")
             return
 
         *lines, bill = self.ask(command, "That cost").splitlines()
