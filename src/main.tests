@@ -469,3 +469,23 @@ test "the codes and the mark count toward the line's 256 bytes" with scenarios {
     expect open_with("long", concat([line, " \r\n"])) == ("! That line is too long.\n", true)
   })
 }
+
+test "help ends by saying how a round can be lost, and that's what happens" with scenarios {
+  with_server(() => {
+    ending = """
+      You score 100 for your exact rank, or 30 if you're one off, plus your coins.
+      Three silent hours end your connection. If it ends before you buy, you score nothing.
+
+      """
+    expect send("ann", "help\n").ends_with(ending)
+    join("ann")
+    expect send("ann", "start\nhelp\n").ends_with(ending)
+
+    wait(3h - 1m)
+    expect receive("ann") == ""
+    join("bob")
+    wait(1m)
+    expect receive("ann").ends_with("You've been quiet for too long. Goodbye.\n")
+    expect receive("bob").contains(", and went home with nothing.\n")
+  })
+}
