@@ -22,6 +22,8 @@ Each player connects with a line-by-line client, such as `nc 127.0.0.1 9000`, an
 
 A comparison that follows from what you've heard costs neither coins nor your turn, and isn't announced. That includes one that follows from earlier in the same list. Unless you're the only person at the stall, a turn passes after 90 seconds, and your third missed turn puts you out of the round.
 
+If your connection ends before you buy, you score nothing, and on joining again you can only watch that round. Three silent hours end your connection, even if you're playing alone. Anyone who joins your stall starts the 90-second clock, even if they only watch, so being away for 270 seconds can then put you out. A stall with a secret name keeps strangers away.
+
 Regulars play by the same rules as you, know only what you would in their place, and move at once. If you buy on your first turn, five of them average from about 72 to about 84 points each: the most if you take A or B, and the least if you take one from F to L. Fewer do worse, with less to overhear. A round has room for six shoppers, so regulars leave between rounds when people need their places.
 
 You score 100 for your exact rank, or 30 if you're one off, plus the coins that you have left. When everyone's done, the melons are cut open:
@@ -83,6 +85,7 @@ A regular's move goes through the same code as a person's, so all of the above h
 - That during a flood from 200 connections at other stalls, you can join within two seconds and have your results within five. It's tested with every command, and with a flood that keeps reconnecting.
 - That a client who sends lines nonstop gets every answer in order, though it may have to wait, and that twenty pasted lines take under half a second while 200 connections pipe `odds`. They can take a second or more in a flood that keeps reconnecting.
 - That the server ends a turn after 90 seconds and puts you out no sooner than your third miss, that a free thump doesn't buy time, and that a round of silent shoppers ends by itself.
+- That three silent hours end a connection.
 - That the server takes a regular's turn within a second, and gives the results within five once no person is shopping, without holding up other stalls. It's tested with 100 stalls of five regulars finishing at once.
 - That regulars both thump and overhear, and that five average at least 70 when you buy A on your first turn. The rest of the range was measured by hand.
 - How many regulars `regulars N` leaves, their names, the order in which they leave, how many leave after the results, and that a change counts as an arrival.

@@ -43,6 +43,7 @@ const help = """
     quit               go home
   A comparison that follows from what you've heard is free.
   You score {exact_prize} for your exact rank, or {near_prize} if you're one off, plus your coins.
+  Three silent hours end your connection. If it ends before you buy, you score nothing.
   """
 
 pub fn handle_connection(edit connection: listener.Connection) {
