@@ -29,7 +29,7 @@
 - A new regular takes the first of mabel, otis, pearl, rufus, vera and walt that nobody at the stall has, and the newest leaves first. They're announced as people are, and `Here now:` lists them after the people, each as `mabel (regular)`.
 - When people and regulars are more than six, regulars leave until there are six: at once between rounds, or else just after the results. They don't come back unasked.
 - Regulars aren't company for the clock. When the last person leaves, the stall closes, with its regulars and any round.
-- A regular moves within a second of its turn coming, and never misses one. Once no person is shopping, the results come within five seconds. Regulars don't make players at other stalls wait noticeably.
+- A regular moves within a second of its turn coming, and never misses one. Once no person is shopping, the results come within five seconds. Both times hold for up to 100 stalls finishing at once, and more take longer. Regulars don't make players at other stalls wait noticeably.
 - A regular thumps and overhears, and buys an unsold melon that's worth the most by what it has heard. Five in a round average at least 70 points each. They use no dice, and reading their moves is part of the game.
 - `help` gives the `regulars` command, and so does the hint that `join` and `look` show between rounds.
 - The order of play is drawn afresh for each round.

@@ -86,7 +86,7 @@ A regular's move goes through the same code as a person's, so all of the above h
 - That a client who sends lines nonstop gets every answer in order, though it may have to wait, and that twenty pasted lines take under half a second while 200 connections pipe `odds`. They can take a second or more in a flood that keeps reconnecting.
 - That the server ends a turn after 90 seconds and puts you out no sooner than your third miss, that a free thump doesn't buy time, and that a round of silent shoppers ends by itself.
 - That three silent hours end a connection.
-- That the server takes a regular's turn within a second, and gives the results within five once no person is shopping, without holding up other stalls. It's tested with 100 stalls of five regulars finishing at once.
+- That the server takes a regular's turn within a second, and gives the results within five once no person is shopping, without holding up other stalls. Both times are promised for up to 100 stalls finishing at once, and the results are timed with that many stalls of five regulars. More take longer: the last results took up to about 8 seconds for 1,000 stalls, and 19 for 3,000.
 - That regulars both thump and overhear, and that five average at least 70 when you buy A on your first turn. The rest of the range was measured by hand.
 - How many regulars `regulars N` leaves, their names, the order in which they leave, how many leave after the results, and that a change counts as an arrival.
 - Winners and ties, that each player is as likely to go first, dropped connections and shutdown.
