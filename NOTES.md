@@ -1,8 +1,7 @@
 # Notes
 
 ## Open questions about the spec
-- The ticket prices a list at "a coin for each", but rule 3 forbids charging for what already follows, even from earlier in the same list. We keep rule 3, and announce only the thumps that were paid for, as if they'd been overheard one by one. Should the free ones be announced too? With the coins on show, that would tell rivals more about the answers.
-- Should a shopper with 2 coins get a list of three, if the third would turn out to follow from the first two? We refuse it either way. Otherwise a refusal, which costs nothing, would give away something about the answers, against rules 2 and 4.
+None.
 
 ## Rules that must always hold
 1. Every thump that I hear, or overhear, agrees with one ranking, which never changes during the round.
@@ -36,7 +35,7 @@
 - A shopper who disconnects, or is put out, before buying scores nothing and can't return to that round. One who has bought keeps their score.
 - Everyone sees who pays to overhear which thump, and each shopper's coins until they buy or go home. A free comparison isn't announced or numbered. What you can infer from a rival's paying is part of the game, so rule 4 is about what the server says.
 - An `overhear` list is heard in the order typed. A thump in it is free if it follows from what the shopper has heard by then, as a repeat does.
-- A list is refused whole if it has over ten numbers, if anything in it isn't a thump's number, or unless the shopper has a coin for each different pair in it that they can't yet work out.
+- A list is refused whole if it has over ten numbers, if anything in it isn't a thump's number, or unless the shopper has a coin for each different pair in it that they can't yet work out, even if one would turn out free.
 - A list that's refused for want of coins gets `! That list needs 3 coins in hand, and you have 2. Try a shorter one.`, where the first number counts those pairs. A shopper with no coins gets `! You can't afford that. ...`, as for a thump or a single `overhear`.
 - A list gets one announcement, of the thumps that were paid for, or none if all were free. The shopper then gets a line for every number typed, and the bill.
 - A shopper can see their odds at any time, for nothing. They use only what that shopper heard, and not what could be guessed from the others' moves.
