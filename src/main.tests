@@ -489,3 +489,107 @@ test "help ends by saying how a round can be lost, and that's what happens" with
     expect receive("bob").contains(", and went home with nothing.\n")
   })
 }
+
+test "before joining, a mistyped or early command gets advice" with scenarios {
+  with_server(() => {
+    _ = receive("ann")
+    expect send("ann", "look\nthump\nbuy z\njoin a.b\n") == """
+      ! Type `join NAME` first.
+      ! Name two melons from A to L, as in `thump A B`.
+      ! Name one melon from A to L, as in `buy A`.
+      ! Type `join NAME` or `join NAME STALL`. A name is 1 to 16 letters or digits.
+
+      """
+    join("ann")
+  })
+}
+
+test "at a stall, `help` and `quit` take no more words, and a line may have 256 bytes"
+    with scenarios {
+  with_server(() => {
+    join("ann")
+    look = send("ann", "look\n")
+    expect send("ann", "help me\nquit now\n")
+      == "! That isn't a command. `help` lists them.\n".repeat(2)
+    expect send("ann", "{"look".pad_end(256)}\n") == look
+    expect send("ann", "{"look".pad_end(257)}\n") == "! That line is too long.\n"
+    expect send("ann", "look\n") == look and look.starts_with("You're at the market stall.")
+  })
+}
+
+test "a watcher can't make a move, or change the regulars" with scenarios {
+  with_server(() => {
+    join("ann")
+    _ = send("ann", "start\n")
+    join("bob")
+    expect send("bob", "odds\nthump a a\noverhear 9\nbuy a\n")
+      == "! You aren't shopping in this round.\n".repeat(4)
+    expect send("bob", "regulars 1\n") == "! A round is under way.\n"
+    expect send("bob", "regulars 6\n") == "! Give a number from 0 to 5, as in `regulars 2`.\n"
+  })
+}
+
+test "a buyer can still see their odds and wish, but can't shop" with scenarios {
+  with_server(() => {
+    (first, second) = start_pair()
+    wish = send(first, "look\n").lines().first_where(line => line.starts_with("You want rank "))
+      else panic("no wish")
+    _ = send(first, "buy a\n")
+    _ = send(second, "thump b c\n")
+    _ = receive(first)
+
+    rows = send(first, "odds\n").lines()
+    expect rows.size == 14 and rows[0] == "Rankings that fit what you've heard: 479,001,600"
+    expect rows[13] == "    A     39,916,800    8.3%   13.3  sold"
+    look = send(first, "look\n")
+    expect look.contains("#1  B ? C") and look.contains(wish)
+    expect send(first, "overhear 1\nbuy b\n") == "! You aren't shopping in this round.\n".repeat(2)
+    expect send(second, "thump a a\n") == "! Thump two different melons.\n"
+    expect send(second, "thump a b\n") == "! That melon has been sold.\n"
+  })
+}
+
+test "somebody who's turned away from a full stall can open another" with scenarios {
+  with_server(() => {
+    for i in 0..6 { _ = send("p{i}", "join p{i} porch\n") }
+    _ = receive("zed")
+    expect send("zed", "join zed porch\n")
+      == "! That stall is full. Open another with `join NAME STALL`.\n"
+    expect send("zed", "join p0 porch\n")
+      == "! Somebody at that stall has that name. Try another.\n"
+    expect send("zed", "join zed yard\n").starts_with("You're at the yard stall. Here now: zed.\n")
+  })
+}
+
+test "five silent minutes end a connection that hasn't joined" with scenarios {
+  with_server(() => {
+    expect receive("ann").starts_with("Thumping for the Middle\n")
+    wait(5m - 3s)
+    expect receive("ann") == ""
+    reply = write_bytes_until("ann", "", 3s, so_far => so_far.is_closed())
+    expect reply.bytes().utf8_lossy() == "You've been quiet for too long. Goodbye.\n"
+    expect reply.is_closed()
+  })
+}
+
+test "a shutdown says goodbye to everyone, whether or not they've joined" with scenarios {
+  with_server(() => {
+    join("ann")
+    _ = (send("ann", "start\n"), receive("stranger"))
+    send_sigterm()
+    for name in ["ann", "stranger"] {
+      reply = write_bytes_until(name, "", 1s, so_far => so_far.is_closed())
+      expect reply.bytes().utf8_lossy() == "The market is closing. Goodbye.\n"
+      expect reply.is_closed()
+    }
+  })
+}
+
+test "the server doesn't start without an address, or on a port that's in use" with scenarios {
+  with_server(() => {
+    no_address = scenarios.run_command("")
+    expect no_address.exit_code == 2 and no_address.stderr.contains("--listen is needed")
+    same_port = scenarios.run_command("--listen 127.0.0.1:8090")
+    expect same_port.exit_code == 1 and same_port.stdout == ""
+  })
+}
