@@ -3,7 +3,8 @@ import rate_limit { Bucket, BucketLimit }
 import shared_state { SharedState, Table, Tx, Visitor }
 import tasks
 import ./command { Action, Name, max_regulars }
-import ./stall { Outbox, Stall, TurnedAway }
+import ./outbox { Outbox }
+import ./stall { Stall, TurnedAway }
 
 const stall_changed = tasks.Notify.new()
 const regular_is_due = tasks.Notify.new()

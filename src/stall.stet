@@ -1,6 +1,7 @@
 // One stall: who is there, the round that they play, and what each of them is told.
 import ./command { Action, Move, Name, RegularCount, ThumpNumbers }
 import ./melons { Melon, all_melons, letter }
+import ./outbox { Outbox, adds_line }
 import ./regular
 import ./round {
   Overheard, Refusal, Round, Seat, can_overhear, deal, deductions_are_true, has_answered,
@@ -15,13 +16,8 @@ const max_people = middle_ranks.size  // It's also the most shoppers that a roun
 const regular_names: List<Name> = ["mabel", "otis", "pearl", "rufus", "vera", "walt"]
 const turn_seconds = 90
 const max_missed_turns = 3
-const max_outbox_size = 64 << 10  // A client that falls further behind than this is disconnected.
 const hint = "Type `start` when everyone's here. You can play alone. For rivals, type `regulars N`."
 const time_limit_notice = "A turn may take {turn_seconds} seconds."
-const cut_off_notice = "You fell too far behind. Goodbye.\n"
-
-// What a visitor has yet to be sent. If `is_last` is set, their connection ends after that.
-pub data Outbox { text: Text = "", is_last: Bool = false }
 
 // A person or a regular. One who came after the round began has no seat, and only watches.
 type Visitor { name: Name, seat: Seat? = none, missed_turns: Int = 0, outbox: Outbox = Outbox {} }
@@ -578,12 +574,4 @@ fn Stall.announce(edit self, text: Str) {
     and every at, was in old @visitors { is_told(was, @visitors[at], text) }
 
   for edit visitor in @visitors { visitor.outbox.add(text) }
-}
-
-fn Outbox.add(edit self, text: Str) {
-  claim adds_line(old self, self, text)
-
-  if @is_last { return }
-  @is_last = @text.size + text.size > max_outbox_size
-  @text.add(if @is_last { cut_off_notice } else { "{text}\n" })
 }

@@ -1,5 +1,6 @@
 import random
 import ./melons { Rank, Ranking }
+import ./outbox { max_outbox_size }
 
 // A round in which ann goes first and wants rank 6, bob goes second, and cy watches.
 fn stall_with(ranking: Ranking = all_melons, bob_wants: Rank = 7) -> Stall {

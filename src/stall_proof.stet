@@ -1,23 +1,6 @@
 // What the stall's helpers do to its visitors, in terms that its proofs can use.
 part of stall
 
-spec fn adds_line(was: Outbox, now: Outbox, text: [u8]) -> Bool {
-  opaque
-  if was.is_last { return now == was }
-  now.is_last == (was.text.size + text.size > max_outbox_size)
-    and now.text == was.text + if now.is_last { cut_off_notice.bytes } else { text + "\n" }
-}
-
-proof fn same_line(a: Outbox, b: Outbox, a_now: Outbox, b_now: Outbox, a_text: [u8], b_text: [u8]) {
-  about adds_line(a, a_now, a_text), adds_line(b, b_now, b_text)
-  claim if adds_line(a, a_now, a_text)
-      and adds_line(b, b_now, b_text)
-      and a == b
-      and a_text == b_text {
-    a_now == b_now
-  }
-}
-
 spec fn is_told(was: Visitor, now: Visitor, text: [u8]) -> Bool {
   now.name == was.name
     and now.seat == was.seat
