@@ -9,6 +9,8 @@ part round_proof
 // The ranks that shoppers may want.
 pub const middle_ranks: List<Rank> = [4, 5, 6, 7, 8, 9]
 
+pub const max_shoppers = middle_ranks.size  // Each wants a different rank.
+
 // A shopper's index in the order of play.
 pub type Seat = Size
 
@@ -119,7 +121,7 @@ pub fn Round.new(ranking: Ranking, wishes: [(Text, Rank)]) -> Round {
 
 // Draws the ranking, the wanted ranks and the order of play.
 pub fn deal(names: [Text]) -> Round {
-  require 1 <= names.size <= middle_ranks.size
+  require 1 <= names.size <= max_shoppers
 
   claim result.turn == 0 and result.thumps.is_empty() and every shopper in result.shoppers {
     shopper.is_shopping() and shopper.coins == starting_coins and shopper.heard.is_empty()

@@ -6,7 +6,7 @@ import ./outbox { Outbox, adds_line }
 import ./regular
 import ./round {
   Overheard, Refusal, Round, Seat, can_overhear, deal, deductions_are_true, has_answered,
-  has_passed_turn, middle_ranks, paid_numbers,
+  has_passed_turn, max_shoppers, paid_numbers,
 }
 import ./shopper { Shopper, overhearing_price }
 import ./view
@@ -28,7 +28,7 @@ pub type Stall {
   claim @regular_count <= @visitors.size
 
   // The next round has room for everyone, and a regular never takes a person's place.
-  claim @round is not none or @visitors.size <= max_people
+  claim @round is not none or @visitors.size <= max_shoppers
   claim every pub method except [join, leave] { has_same_people(old self, self) }
 
   // A name picks out one visitor, and their seat is the one that was dealt to that name.

@@ -1,7 +1,9 @@
 // The people at a stall: how they come and go, and what they see when they look.
 part of stall
 
-const max_people = middle_ranks.size  // It's also the most shoppers that a round can have.
+// How many people a stall holds. It can't be more than this, since `start` deals them all in.
+const max_people = max_shoppers
+
 const hint = "Type `start` when everyone's here. You can play alone. For rivals, type `regulars N`."
 
 pub table TurnedAway | advice: Str {
@@ -24,7 +26,7 @@ pub fn Stall.join(edit self, name: Name) fails TurnedAway {
     @people_count() == (old self).people_count() + 1
       and @regular_count
         == if @round is none {
-          min(old @regular_count, max_people - @people_count())
+          min(old @regular_count, max_shoppers - @people_count())
         } else {
           old @regular_count
         }

@@ -8,8 +8,8 @@ fn Stall.is_regular(self, name: Str) -> Bool {
 }
 
 fn Stall.set_regulars(edit self, name: Str, count: RegularCount) {
-  if @people_count() + count > max_people {
-    @tell(name, "! A round has room for {max_people} shoppers, counting people and regulars.")
+  if @people_count() + count > max_shoppers {
+    @tell(name, "! A round has room for {max_shoppers} shoppers, counting people and regulars.")
   } else if count > @regular_count {
     @call_regulars(count - @regular_count)
   } else if count < @regular_count {
@@ -20,7 +20,7 @@ fn Stall.set_regulars(edit self, name: Str, count: RegularCount) {
 }
 
 fn Stall.call_regulars(edit self, count: Size) {
-  proved require @visitors.size + count <= max_people
+  proved require @visitors.size + count <= max_shoppers
   spec called = newcomers((old self).names(), count)
   claim @regular_count == old @regular_count + count
     and @visitors.size == old @visitors.size + count
@@ -59,10 +59,10 @@ fn Stall.dismiss_regulars(edit self, count: Size) {
 
 // Keeps only as many regulars as could play a round with this many people.
 fn Stall.make_room(edit self, people: Size) {
-  spec too_many = people + old @regular_count - max_people
+  spec too_many = people + old @regular_count - max_shoppers
   claim if too_many > 0 { has_dismissed(old self, self, too_many) } else { self == old self }
 
-  excess = people + @regular_count - max_people
+  excess = people + @regular_count - max_shoppers
   if excess > 0 { @dismiss_regulars(excess) }
 }
 
