@@ -91,7 +91,9 @@ pub fn Stall.leave(edit self, name: Str) {
 fn Stall.look(self, name: Str) -> Text {
   claim if @round is some(round) { result.ends_with(view.look(round, @visitor(name).seat)) }
 
-  header = "You're at the {@name} stall. Here now: {view.roll_call(@names(), @people_count())}."
+  names = @names()
+  present = view.roll_call(names[..@people_count()], names[@people_count()..])
+  header = "You're at the {@name} stall. Here now: {present}."
   round = @round else return "{header}\n{hint}"
   seat = @visitor(name).seat
   aside = if seat is none { "\nYou're watching this round, and can play in the next." } else { "" }

@@ -116,7 +116,7 @@ spec fn has_dismissed(before: Stall, after: Stall, count: Int) -> Bool {
     and after.regular_count == before.regular_count - count
     and after.visitors.size == before.visitors.size - count
     and every at, now in after.visitors {
-      is_told(before.visitors[at], now, view.departures(before.names(), count))
+      is_told(before.visitors[at], now, view.departures(newest_first(before.names(), count)))
     }
 }
 

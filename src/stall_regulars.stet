@@ -51,11 +51,14 @@ fn new_regular(name: Name) -> Visitor { Visitor { name, outbox: Outbox { is_last
 fn Stall.dismiss_regulars(edit self, count: Size) {
   claim has_dismissed(old self, self, count)
 
-  notice = view.departures(@names(), count)
+  notice = view.departures(newest_first(@names(), count))
   @regular_count -= count
   @visitors.truncate(@visitors.size - count)
   @announce(notice)
 }
+
+// The last `count` of a stall's names, which are its newest regulars.
+fn newest_first(names: [Text], count: Size) -> List<Text> { names.last_items(count).reversed() }
 
 // Keeps only as many regulars as could play a round with this many people.
 fn Stall.make_room(edit self, people: Size) {

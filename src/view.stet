@@ -12,17 +12,13 @@ fn wish(shopper: Shopper) -> Text {
   "You want rank {shopper.wants} (1 is the greenest, and 12 the most overripe)."
 }
 
-// The names after the people's are the regulars'.
-pub fn roll_call(names: [Text], people: Size) -> Text {
-  (names[..people] + names[people..].map(name => "{name} (regular)")).join(", ")
+pub fn roll_call(people: [Text], regulars: [Text]) -> Text {
+  (people + regulars.map(name => "{name} (regular)")).join(", ")
 }
 
 pub fn arrivals(names: [Name]) -> Text { names.map(name => "{name} arrives.").join("\n") }
 
-// The last `count` of the names leave, the last of all first.
-pub fn departures(names: [Text], count: Size) -> Text {
-  names.last_items(count).reversed().map(name => "{name} leaves.").join("\n")
-}
+pub fn departures(names: [Text]) -> Text { names.map(name => "{name} leaves.").join("\n") }
 
 pub fn opening(order: [Text]) -> Text {
   "A dozen fresh melons, A to L, are laid out. Order of play: {order.join(", ")}."
