@@ -1,7 +1,8 @@
 // Reads the lines that players type.
 import ./melons { Melon }
+import ./refusal { Refusal }
 
-const max_name_size = 16
+pub const max_name_size = 16
 
 // A player's or a stall's name. Others see it, so it can't hold anything that passes for a message.
 pub type Name = Text where is_name(it)
@@ -29,16 +30,6 @@ pub type Move =
   | overhear_list(ThumpNumbers)
   | buy(Melon)
 
-pub table Mistake | advice: Str {
-  unknown         | "That isn't a command. `help` lists them."
-  bad_join        | "Type `join NAME` or `join NAME STALL`. A name is 1 to 16 letters or digits."
-  bad_regulars    | "Give a number from 0 to 5, as in `regulars 2`."
-  bad_thump       | "Name two melons from A to L, as in `thump A B`."
-  bad_overhear    | "Give a thump's number, as in `overhear 3`."
-  long_list       | "That's more than ten. A list has 2 to 10 numbers, as in `overhear 6 2 4`."
-  bad_buy         | "Name one melon from A to L, as in `buy A`."
-}
-
 fn is_name(word: Str) -> Bool {
   1 <= word.size <= max_name_size and word.bytes.all(byte => byte is 'a'..='z' | '0'..='9')
 }
@@ -58,42 +49,42 @@ fn skip_option_codes(line: [u8]) -> [u8] {
 }
 
 // Capitals and extra spaces make no difference.
-pub fn parse(line: Str) -> Command fails Mistake {
+pub fn parse(line: Str) -> Command fails Refusal {
   lowered = line.lower_ascii()
   words = lowered.words().list()
   match words {
     ["join", name] => :join(parse_name(name), default_stall)
     ["join", name, stall] => :join(parse_name(name), parse_name(stall))
-    ["join", ..] => fail Mistake.bad_join
+    ["join", ..] => fail Refusal.bad_join
     ["start"] => :act(:start)
     ["look"] => :act(:look)
-    ["regulars", word] => :act(:regulars(parse_regular_count(word) else fail Mistake.bad_regulars))
-    ["regulars", ..] => fail Mistake.bad_regulars
+    ["regulars", word] => :act(:regulars(parse_regular_count(word) else fail Refusal.bad_regulars))
+    ["regulars", ..] => fail Refusal.bad_regulars
     ["odds"] => :act(:play(:odds))
     ["thump", first, second] if parse_melon(first) is some(a) and parse_melon(second) is some(b) =>
       :act(:play(:thump(a, b)))
-    ["thump", ..] => fail Mistake.bad_thump
-    ["overhear"] => fail Mistake.bad_overhear
+    ["thump", ..] => fail Refusal.bad_thump
+    ["overhear"] => fail Refusal.bad_overhear
     ["overhear", word] => :act(:play(:overhear(parse_thump_number(word))))
     ["overhear", ..] => :act(:play(:overhear_list(parse_thump_numbers(words[1..]))))
     ["buy", word] if parse_melon(word) is some(melon) => :act(:play(:buy(melon)))
-    ["buy", ..] => fail Mistake.bad_buy
+    ["buy", ..] => fail Refusal.bad_buy
     ["help"] => :help
     ["quit"] => :quit
-    else => fail Mistake.unknown
+    else => fail Refusal.unknown
   }
 }
 
-fn parse_name(word: Str) -> Name { Name.of(word) else fail Mistake.bad_join }
+fn parse_name(word: Str) -> Name { Name.of(word) else fail Refusal.bad_join }
 
 fn parse_regular_count(word: Str) -> RegularCount? { RegularCount.of(try word.to_int()) }
 
 fn parse_thump_number(word: Str) -> Int {
-  word.trim_prefix("#").to_int() else fail Mistake.bad_overhear
+  word.trim_prefix("#").to_int() else fail Refusal.bad_overhear
 }
 
 fn parse_thump_numbers(words: [Str]) -> ThumpNumbers {
-  if words.size > max_list_size { fail Mistake.long_list }
+  if words.size > max_list_size { fail Refusal.long_list }
   words.map(word => parse_thump_number(word))
 }
 

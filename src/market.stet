@@ -4,7 +4,8 @@ import shared_state { SharedState, Table, Tx, Visitor }
 import tasks
 import ./command { Action, Name, max_regulars }
 import ./outbox { Outbox }
-import ./stall { Stall, TurnedAway }
+import ./refusal { Refusal }
+import ./stall { Stall }
 
 const stall_changed = tasks.Notify.new()
 const regular_is_due = tasks.Notify.new()
@@ -30,7 +31,7 @@ pub fn new() -> SharedState<State> { shared_state.new(State {}, State.visit_tabl
 // A connection's place at a stall, which is given up however the connection ends.
 pub unique type Place { stall_name: Text, name: Text } cleanup leave(stall_name, name)
 
-pub fn join(stall_name: Name, name: Name) -> Place fails TurnedAway {
+pub fn join(stall_name: Name, name: Name) -> Place fails Refusal {
   shared_state.change(Market, (state, tx) => {
     state.stalls.get_or_insert(stall_name, Stall(stall_name)).join(name)
     state.count_arrival(stall_name)
@@ -41,10 +42,10 @@ pub fn join(stall_name: Name, name: Name) -> Place fails TurnedAway {
 }
 
 // Failing undoes the whole change.
-fn State.count_arrival(edit self, stall_name: Str) fails TurnedAway {
+fn State.count_arrival(edit self, stall_name: Str) fails Refusal {
   now = Clock.monotonic()
   edit arrivals = @arrivals.get_or_insert(stall_name, Bucket.full(arrival_limit, now))
-  if arrivals.try_take(arrival_limit, now) is :wait(_) { fail TurnedAway.too_busy }
+  if arrivals.try_take(arrival_limit, now) is :wait(_) { fail Refusal.too_busy }
 }
 
 fn leave(stall_name: Str, name: Str) {
@@ -131,7 +132,7 @@ fn wake_for(edit tx: Tx, stall_name: Str, stall: Stall) {
 
 fn changes_at(stall_name: Str) -> tasks.Notify { stall_changed.derive_from_text(stall_name) }
 
-pub fn Place.act(self, action: Action) fails TurnedAway {
+pub fn Place.act(self, action: Action) fails Refusal {
   claim before Stall.act(_, name, sent) { name == @name and sent == action }
 
   shared_state.change(Market, (state, tx) => {

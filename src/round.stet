@@ -1,6 +1,7 @@
 // The rules of one round. Only this module sees the ranking until the round is over.
 import ./melons { Comparison, Melon, Rank, Ranking, all_melons, fits, melon_count }
 import ./odds
+import ./refusal { Refusal }
 import ./shopper { Purchase, Shopper, overhearing_price, starting_coins, thump_price }
 import ./shuffle { shuffled }
 
@@ -69,28 +70,6 @@ pub type Round {
   } else {
     every shopper in @shoppers { not shopper.is_shopping() }
   }
-
-pub type Refusal =
-  | not_shopping
-  | not_your_turn
-  | same_melon
-  | sold
-  | too_poor
-  | list_too_dear(needed: Int, coins: Int)
-  | no_such_thump
-
-pub fn Refusal.advice(self) -> Text {
-  match self {
-    :not_shopping => "You aren't shopping in this round."
-    :not_your_turn => "It isn't your turn."
-    :same_melon => "Thump two different melons."
-    :sold => "That melon has been sold."
-    :too_poor => "You can't afford that. Buying a melon needs no coins."
-    :list_too_dear(needed, coins) =>
-      "That list needs {needed} coins in hand, and you have {coins}. Try a shorter one."
-    :no_such_thump => "There's no thump with that number. `look` lists them."
-  }
-}
 
 pub data Hearing { comparison: Comparison, is_free: Bool }
 

@@ -3,10 +3,11 @@
 import ./command { Action, Move, Name, RegularCount, ThumpNumbers }
 import ./melons { Melon, all_melons, letter }
 import ./outbox { Outbox, adds_line }
+import ./refusal { Refusal }
 import ./regular
 import ./round {
-  Overheard, Refusal, Round, Seat, can_overhear, deal, deductions_are_true, has_answered,
-  has_passed_turn, max_shoppers, paid_numbers,
+  Overheard, Round, Seat, can_overhear, deal, deductions_are_true, has_answered, has_passed_turn,
+  max_shoppers, paid_numbers,
 }
 import ./shopper { Shopper, overhearing_price }
 import ./view
@@ -91,10 +92,10 @@ pub fn Stall.act(edit self, name: Str, action: Action) {
   match action {
     :start if @round is none => @start_round()
     :regulars(count) if @round is none => @set_regulars(name, count)
-    :start | :regulars(_) => @tell(name, "! A round is under way.")
+    :start | :regulars(_) => @refuse(name, :round_under_way)
     :look => @tell(name, @look(name))
-    :play(_) if @round is none => @tell(name, "! Type `start` to begin a round first.")
-    :play(move) => @play(name, move) catch refusal { @tell(name, "! {refusal.advice()}") }
+    :play(_) if @round is none => @refuse(name, :no_round)
+    :play(move) => @play(name, move) catch reason { @refuse(name, reason) }
   }
 }
 
@@ -124,6 +125,8 @@ fn Stall.tell(edit self, name: Str, text: Str) {
 
   @visitor(name).outbox.add(text)
 }
+
+fn Stall.refuse(edit self, name: Str, reason: Refusal) { @tell(name, view.refusal(reason)) }
 
 fn Stall.announce(edit self, text: Str) {
   claim @visitors.size == old @visitors.size

@@ -108,7 +108,8 @@ test "only the thumps in a list that were paid for are announced and billed" {
 // Checks that the line gets this advice, and that nothing else comes of it.
 fn Stall.expect_refusal(edit self, name: Str, line: Str, refusal: Refusal) {
   before = self
-  expect @ask(name, line) == "! {refusal.advice()}\n"
+  reply = @ask(name, line)
+  expect reply.starts_with("! ") and reply == "{view.refusal(refusal)}\n"
   expect self == before
 }
 
@@ -640,5 +641,5 @@ test "until the melons are cut open, nothing that a player is told depends on ot
     :too_poor,
     :no_such_thump,
   ]
-  expect refusals.filter(refusal => not told.contains(refusal.advice())) == []
+  expect refusals.filter(refusal => not told.contains(view.refusal(refusal))) == []
 }

@@ -115,8 +115,8 @@ fn Stall.hear_or_refuse(
   seat: Seat,
   numbers: ThumpNumbers,
 ) -> List<Overheard> {
-  @current_round().overhear_list(seat, numbers) catch refusal {
-    @tell(name, "! {refusal.advice()}")
+  @current_round().overhear_list(seat, numbers) catch reason {
+    @refuse(name, reason)
     []
   }
 }

@@ -6,17 +6,11 @@ const max_people = max_shoppers
 
 const hint = "Type `start` when everyone's here. You can play alone. For rivals, type `regulars N`."
 
-pub table TurnedAway | advice: Str {
-  name_taken         | "Somebody at that stall has that name. Try another."
-  stall_full         | "That stall is full. Open another with `join NAME STALL`."
-  too_busy           | "Too many have just come and gone at that stall. Try again in a moment."
-}
-
 pub fn Stall.is_deserted(self) -> Bool { @people_count() == 0 }
 
 fn Stall.people_count(self) -> Size { @visitors.size - @regular_count }
 
-pub fn Stall.join(edit self, name: Name) fails TurnedAway {
+pub fn Stall.join(edit self, name: Name) fails Refusal {
   claim succeeds
     == ((old self).people_count() < max_people
       and every other in old @visitors { other.name != name })
@@ -38,8 +32,8 @@ pub fn Stall.join(edit self, name: Name) fails TurnedAway {
   claim old @turn_deadline is none or @turn_deadline == old @turn_deadline
   claim if succeeds { has_started_clock(admitted(old self, name), self) } else { self == old self }
 
-  if @visitors.any(visitor => visitor.name == name) { fail TurnedAway.name_taken }
-  if @people_count() >= max_people { fail TurnedAway.stall_full }
+  if @visitors.any(visitor => visitor.name == name) { fail Refusal.name_taken }
+  if @people_count() >= max_people { fail Refusal.stall_full }
 
   @admit(name)
   if @round is not none and @turn_deadline is none {

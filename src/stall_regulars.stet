@@ -9,7 +9,7 @@ fn Stall.is_regular(self, name: Str) -> Bool {
 
 fn Stall.set_regulars(edit self, name: Str, count: RegularCount) {
   if @people_count() + count > max_shoppers {
-    @tell(name, "! A round has room for {max_shoppers} shoppers, counting people and regulars.")
+    @refuse(name, :too_many_shoppers)
   } else if count > @regular_count {
     @call_regulars(count - @regular_count)
   } else if count < @regular_count {

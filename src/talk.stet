@@ -5,8 +5,10 @@ import server/listener
 import ./command
 import ./market { Place }
 import ./pace { Pace }
+import ./refusal { Refusal }
 import ./shopper { overhearing_price, thump_price }
 import ./verdict { exact_prize, near_prize }
+import ./view
 
 const max_line_size = 256
 
@@ -66,22 +68,22 @@ fn wait_at_gate(edit connection: listener.Connection, edit pace: Pace) -> Place?
     request = command.parse(line) catch mistake {
       // This client may be speaking some other protocol.
       if mistake is :unknown {
-        refuse(edit connection, "That isn't a command. Connect again, and type `join NAME`.")
+        refuse(edit connection, :unknown_at_gate)
         return none
       }
 
-      refuse(edit connection, mistake.advice)
+      refuse(edit connection, mistake)
       continue
     }
 
     match request {
       :join(name, stall) => {
         return market.join(stall, name) catch reason {
-          refuse(edit connection, reason.advice)
+          refuse(edit connection, reason)
           continue
         }
       }
-      :act(_) => refuse(edit connection, "Type `join NAME` first.")
+      :act(_) => refuse(edit connection, :not_joined)
       :help => connection.send("{help}\n")
       :quit => {
         connection.send("Goodbye.\n")
@@ -111,13 +113,13 @@ fn visit_stall(edit connection: listener.Connection, edit pace: Pace, place: Pla
     line = read_line_or_news(edit connection, edit pace, place) else continue
     if line.is_blank() { continue }
     request = command.parse(line) catch mistake {
-      refuse(edit connection, mistake.advice)
+      refuse(edit connection, mistake)
       continue
     }
 
     match request {
-      :join(_, _) => refuse(edit connection, "You're at a stall already.")
-      :act(action) => place.act(action) catch reason { refuse(edit connection, reason.advice) }
+      :join(_, _) => refuse(edit connection, :already_joined)
+      :act(action) => place.act(action) catch reason { refuse(edit connection, reason) }
       :help => connection.send("{help}\n")
       :quit => return connection.send("Goodbye.\n")
     }
@@ -133,7 +135,7 @@ fn read_line_or_news(edit connection: listener.Connection, edit pace: Pace, plac
   ) catch :too_long {
     connection.skip_line()
     pace.wait_for_turn(edit connection)
-    refuse(edit connection, "That line is too long.")
+    refuse(edit connection, :long_line)
     return none
   }
 
@@ -142,7 +144,9 @@ fn read_line_or_news(edit connection: listener.Connection, edit pace: Pace, plac
   text
 }
 
-fn refuse(edit connection: listener.Connection, advice: Str) { connection.send("! {advice}\n") }
+fn refuse(edit connection: listener.Connection, reason: Refusal) {
+  connection.send("{view.refusal(reason)}\n")
+}
 
 // The listener calls this whenever a connection ends, unless handle_connection returned normally.
 pub fn send_goodbye(socket: net.Conn, reason: listener.EndReason) {
@@ -150,7 +154,7 @@ pub fn send_goodbye(socket: net.Conn, reason: listener.EndReason) {
     :full => _ = Net.write(socket, "The market is full. Try again later.\n")
     :draining => _ = Net.write(socket, "The market is closing. Goodbye.\n")
     :idle => _ = Net.write(socket, "You've been quiet for too long. Goodbye.\n")
-    :too_long => _ = Net.write(socket, "! That line is too long.\n")
+    :too_long => _ = Net.write(socket, "{view.refusal(:long_line)}\n")
     :stopped(_) | :closed | :aborted => {}
   }
 }
