@@ -1,7 +1,8 @@
 // Holds what a player has been told until their connection can send it.
+import ./view
 
 pub const max_outbox_size = 64 << 10  // A client that falls further behind is disconnected.
-const cut_off_notice = "You fell too far behind. Goodbye.\n"
+const cut_off_notice = "{view.too_far_behind}\n"
 
 // What a visitor has yet to be sent. If `is_last` is set, their connection ends after that.
 pub data Outbox { text: Text = "", is_last: Bool = false }

@@ -1,4 +1,4 @@
-// Every reason why a player's line can be refused. `view.refusal` has the words for each.
+// Every reason why a player's line can be refused. view_refusals.stet has the words for each.
 
 pub type Refusal =
   // The line can't be read as a command.

@@ -1,7 +1,7 @@
 // One stall: who is there, the round that they play, and what each of them is told. This file has
 // its state, takes each action and delivers the news. The parts below do the rest.
 import ./command { Action, Move, Name, RegularCount, ThumpNumbers }
-import ./melons { Melon, all_melons, letter }
+import ./melons { Melon, all_melons }
 import ./outbox { Outbox, adds_line }
 import ./refusal { Refusal }
 import ./regular

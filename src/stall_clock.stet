@@ -3,7 +3,7 @@ part of stall
 
 const turn_seconds = 90
 const max_missed_turns = 3
-const time_limit_notice = "A turn may take {turn_seconds} seconds."
+const time_limit_notice = view.time_limit(turn_seconds)
 
 // The only person at a stall keeps nobody waiting, so they can take as long as they like.
 fn Stall.restart_clock(edit self) {
@@ -39,11 +39,11 @@ pub fn Stall.end_overdue_turn(edit self, now: MonotonicTime) {
   name = @current_round().shoppers[seat].name
   @visitor(name).missed_turns += 1
   if @visitor(name).missed_turns == max_missed_turns {
-    @announce("{name} has missed {max_missed_turns} turns, and is out of this round.")
+    @announce(view.put_out(name, max_missed_turns))
     return @send_home(seat)
   }
 
-  @announce("{name} takes too long, and misses a turn.")
+  @announce(view.missed_turn(name))
   @current_round().skip_turn()
   @begin_turn()
 }

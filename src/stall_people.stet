@@ -4,8 +4,6 @@ part of stall
 // How many people a stall holds. It can't be more than this, since `start` deals them all in.
 const max_people = max_shoppers
 
-const hint = "Type `start` when everyone's here. You can play alone. For rivals, type `regulars N`."
-
 pub fn Stall.is_deserted(self) -> Bool { @people_count() == 0 }
 
 fn Stall.people_count(self) -> Size { @visitors.size - @regular_count }
@@ -45,7 +43,7 @@ pub fn Stall.join(edit self, name: Name) fails Refusal {
 fn Stall.admit(edit self, name: Name) {
   proved require @people_count() < max_people and every other in @visitors { other.name != name }
 
-  @announce("{name} arrives.")
+  @announce(view.arrival(name))
   if @round is none { @make_room(@people_count() + 1) }
   @visitors.insert(@people_count(), Visitor { name })
   @tell(name, @look(name))
@@ -65,7 +63,7 @@ pub fn Stall.leave(edit self, name: Str) {
 
   at = @visitors.find_where(visitor => visitor.name == name) else panic("nobody leaves twice")
   seat = @visitors.remove(at).seat
-  @announce("{name} leaves.")
+  @announce(view.departure(name))
   spec stayed = @visitors
   prove if keeps_moving(old self) and @round is some(round) {
     every other, shopper in round.shoppers {
@@ -86,10 +84,9 @@ fn Stall.look(self, name: Str) -> Text {
   claim if @round is some(round) { result.ends_with(view.look(round, @visitor(name).seat)) }
 
   names = @names()
-  present = view.roll_call(names[..@people_count()], names[@people_count()..])
-  header = "You're at the {@name} stall. Here now: {present}."
-  round = @round else return "{header}\n{hint}"
+  header = view.roll_call(@name, names[..@people_count()], names[@people_count()..])
+  round = @round else return "{header}\n{view.hint}"
   seat = @visitor(name).seat
-  aside = if seat is none { "\nYou're watching this round, and can play in the next." } else { "" }
+  aside = if seat is none { "\n{view.watching}" } else { "" }
   "{header}{aside}\n{view.look(round, seat)}"
 }

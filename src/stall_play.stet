@@ -58,17 +58,15 @@ fn Stall.play(edit self, name: Str, move: Move) fails Refusal {
     :thump(first, second) => {
       hearing = @current_round().thump(seat, first, second)
       if not hearing.is_free {
-        @announce(
-          "#{@current_round().thumps.size}: {name} thumps {letter(first)} and {letter(second)}."
-        )
+        @announce(view.thumping(name, @current_round().thumps.size, first, second))
       }
 
       @tell(name, view.hearing(@current_round().shoppers[seat], hearing))
-      if hearing.is_free { @tell(name, "It's still your turn.") } else { @begin_turn() }
+      if hearing.is_free { @tell(name, view.still_your_turn) } else { @begin_turn() }
     }
     :overhear(number) => {
       hearing = @current_round().overhear(seat, number)
-      if not hearing.is_free { @announce("{name} overhears #{number}.") }
+      if not hearing.is_free { @announce(view.overhearing(name, [number])) }
       @tell(name, view.hearing(@current_round().shoppers[seat], hearing))
     }
     :overhear_list(numbers) => {
@@ -77,7 +75,7 @@ fn Stall.play(edit self, name: Str, move: Move) fails Refusal {
     }
     :buy(melon) => {
       @current_round().buy(seat, melon)
-      @announce("{name} buys {letter(melon)}.")
+      @announce(view.buying(name, melon))
       @begin_turn()
     }
   }
@@ -124,7 +122,7 @@ fn Stall.end_round(edit self) {
 
   ranking = @current_round().revealed_ranking() else panic("somebody is still shopping")
   @announce(view.results(ranking, @current_round().shoppers))
-  @announce("Type `start` for another round.")
+  @announce(view.another_round)
   @make_room(@people_count())
   @round = none
   @turn_deadline = none

@@ -15,7 +15,7 @@ fn Stall.set_regulars(edit self, name: Str, count: RegularCount) {
   } else if count < @regular_count {
     @dismiss_regulars(@regular_count - count)
   } else {
-    @tell(name, "The stall already has {count.with_noun("regular", "regulars")}.")
+    @tell(name, view.same_regulars(count))
   }
 }
 

@@ -72,8 +72,8 @@ fn admit_at_both(edit a: Stall, edit b: Stall, viewer: Str, name: Name) {
   claim a == admitted(old a, name) and b == admitted(old b, name)
 
   whole = (admitted(a, name), admitted(b, name))
-  a.announce("{name} arrives.")
-  b.announce("{name} arrives.")
+  a.announce(view.arrival(name))
+  b.announce(view.arrival(name))
   prove told_alike(a, b, viewer)
   if a.round is none {
     a.make_room(a.people_count() + 1)

@@ -6,8 +6,6 @@ import ./command
 import ./market { Place }
 import ./pace { Pace }
 import ./refusal { Refusal }
-import ./shopper { overhearing_price, thump_price }
-import ./verdict { exact_prize, near_prize }
 import ./view
 
 const max_line_size = 256
@@ -24,32 +22,8 @@ pub const options: listener.Options = listener.Options {
   limits: tasks.Limits { cpu: :per_slice(10s), memory: 4 << 20 },
 }
 
-const greeting = """
-  Thumping for the Middle
-  Type `join NAME` to play, `join NAME STALL` to meet friends, or `help`.
-  """
-
-const help = """
-  Melons A to L are secretly ranked from 1 (green) to 12 (overripe), and a
-  riper one sounds deeper. Each shopper wants a different rank from 4 to 9.
-    join NAME [STALL]  walk up to a stall
-    regulars N         have 0 to {command.max_regulars} rivals whom the server plays (between rounds)
-    start              begin a round with everyone at the stall
-    thump A B          hear which sounds deeper ({thump_price} coins, and your turn)
-    overhear N         hear thump number N, at any time ({overhearing_price} coin)
-    overhear N N ...   hear up to {command.max_list_size} at once, as in `overhear 6 2 4` ({overhearing_price} coin each)
-    buy A              take a melon on your turn, and stop shopping
-    look               see the melons, the shoppers and the thumps
-    odds               see each melon's chance, and its worth (average prize)
-    help               show this
-    quit               go home
-  A comparison that follows from what you've heard is free.
-  You score {exact_prize} for your exact rank, or {near_prize} if you're one off, plus your coins.
-  Three silent hours end your connection. If it ends before you buy, you score nothing.
-  """
-
 pub fn handle_connection(edit connection: listener.Connection) {
-  connection.send("{greeting}\n")
+  connection.send("{view.greeting}\n")
   var pace = Pace()
   place = wait_at_gate(edit connection, edit pace) else return
   connection.idle_timeout = stall_idle_timeout
@@ -84,9 +58,9 @@ fn wait_at_gate(edit connection: listener.Connection, edit pace: Pace) -> Place?
         }
       }
       :act(_) => refuse(edit connection, :not_joined)
-      :help => connection.send("{help}\n")
+      :help => connection.send("{view.help}\n")
       :quit => {
-        connection.send("Goodbye.\n")
+        connection.send("{view.goodbye}\n")
         return none
       }
     }
@@ -120,8 +94,8 @@ fn visit_stall(edit connection: listener.Connection, edit pace: Pace, place: Pla
     match request {
       :join(_, _) => refuse(edit connection, :already_joined)
       :act(action) => place.act(action) catch reason { refuse(edit connection, reason) }
-      :help => connection.send("{help}\n")
-      :quit => return connection.send("Goodbye.\n")
+      :help => connection.send("{view.help}\n")
+      :quit => return connection.send("{view.goodbye}\n")
     }
   }
 }
@@ -151,9 +125,9 @@ fn refuse(edit connection: listener.Connection, reason: Refusal) {
 // The listener calls this whenever a connection ends, unless handle_connection returned normally.
 pub fn send_goodbye(socket: net.Conn, reason: listener.EndReason) {
   match reason {
-    :full => _ = Net.write(socket, "The market is full. Try again later.\n")
-    :draining => _ = Net.write(socket, "The market is closing. Goodbye.\n")
-    :idle => _ = Net.write(socket, "You've been quiet for too long. Goodbye.\n")
+    :full => _ = Net.write(socket, "{view.market_full}\n")
+    :draining => _ = Net.write(socket, "{view.market_closing}\n")
+    :idle => _ = Net.write(socket, "{view.too_quiet}\n")
     :too_long => _ = Net.write(socket, "{view.refusal(:long_line)}\n")
     :stopped(_) | :closed | :aborted => {}
   }

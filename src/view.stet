@@ -1,48 +1,18 @@
-// Puts a round into words. A seat of none stands for somebody who's only watching.
+// Puts all that players are told into words, apart from the verdicts' names in verdict.stet. This
+// file has the words for a round. A seat of none stands for somebody who's only watching.
 import ./command { Name, max_list_size, max_name_size, max_regulars }
 import ./melons { Comparison, Melon, Rank, Ranking, all_melons, letter }
 import ./odds { Odds }
 import ./refusal { Refusal }
 import ./round { Hearing, Overheard, Round, Seat, Thump, max_shoppers }
-import ./shopper { Purchase, Shopper, Standing }
-import ./verdict
+import ./shopper { Purchase, Shopper, Standing, overhearing_price, thump_price }
+import ./verdict { exact_prize, near_prize }
 
-pub fn refusal(reason: Refusal) -> Text { "! {advice(reason)}" }
+part view_market, view_refusals
 
-fn advice(reason: Refusal) -> Text {
-  match reason {
-    :long_line => "That line is too long."
-    :unknown => "That isn't a command. `help` lists them."
-    :unknown_at_gate => "That isn't a command. Connect again, and type `join NAME`."
-    :bad_join =>
-      "Type `join NAME` or `join NAME STALL`. A name is 1 to {max_name_size} letters or digits."
-    :bad_regulars => "Give a number from 0 to {max_regulars}, as in `regulars 2`."
-    :bad_thump => "Name two melons from A to L, as in `thump A B`."
-    :bad_overhear => "Give a thump's number, as in `overhear 3`."
-    :long_list =>
-      "That's more than ten. A list has 2 to {max_list_size} numbers, as in `overhear 6 2 4`."
-    :bad_buy => "Name one melon from A to L, as in `buy A`."
-    :not_joined => "Type `join NAME` first."
-    :already_joined => "You're at a stall already."
-    :name_taken => "Somebody at that stall has that name. Try another."
-    :stall_full => "That stall is full. Open another with `join NAME STALL`."
-    :too_busy => "Too many have just come and gone at that stall. Try again in a moment."
-    :no_round => "Type `start` to begin a round first."
-    :round_under_way => "A round is under way."
-    :too_many_shoppers =>
-      "A round has room for {max_shoppers} shoppers, counting people and regulars."
-    :not_shopping => "You aren't shopping in this round."
-    :not_your_turn => "It isn't your turn."
-    :same_melon => "Thump two different melons."
-    :sold => "That melon has been sold."
-    :too_poor => "You can't afford that. Buying a melon needs no coins."
-    :list_too_dear(needed, held) =>
-      "That list needs {needed} coins in hand, and you have {held}. Try a shorter one."
-    :no_such_thump => "There's no thump with that number. `look` lists them."
-  }
-}
-
-expect max_list_size == 10  // The advice for a long list also says "ten".
+pub const watching = "You're watching this round, and can play in the next."
+pub const still_your_turn = "It's still your turn."
+pub const another_round = "Type `start` for another round."
 
 fn coins(count: Int) -> Text { count.with_noun("coin", "coins") }
 
@@ -50,20 +20,16 @@ fn wish(shopper: Shopper) -> Text {
   "You want rank {shopper.wants} (1 is the greenest, and 12 the most overripe)."
 }
 
-pub fn roll_call(people: [Text], regulars: [Text]) -> Text {
-  (people + regulars.map(name => "{name} (regular)")).join(", ")
-}
-
-pub fn arrivals(names: [Name]) -> Text { names.map(name => "{name} arrives.").join("\n") }
-
-pub fn departures(names: [Text]) -> Text { names.map(name => "{name} leaves.").join("\n") }
-
 pub fn opening(order: [Text]) -> Text {
   "A dozen fresh melons, A to L, are laid out. Order of play: {order.join(", ")}."
 }
 
 pub fn briefing(shopper: Shopper) -> Text {
   "{wish(shopper)}\nYou have {coins(shopper.coins)}. Try `thump A B`, or `help`."
+}
+
+pub fn thumping(name: Str, number: Int, first: Melon, second: Melon) -> Text {
+  "#{number}: {name} thumps {letter(first)} and {letter(second)}."
 }
 
 fn sound(comparison: Comparison) -> Text {
@@ -97,8 +63,18 @@ pub fn bill(cost: Int, left: Int) -> Text {
   "That cost {coins(cost)}. You have {coins(left)} left."
 }
 
+pub fn buying(name: Str, melon: Melon) -> Text { "{name} buys {letter(melon)}." }
+
 pub fn turn(mover_name: Str, is_own: Bool) -> Text {
   if is_own { "Your turn: thump two melons, or buy one." } else { "It's {mover_name}'s turn." }
+}
+
+pub fn time_limit(seconds: Int) -> Text { "A turn may take {seconds} seconds." }
+
+pub fn missed_turn(name: Str) -> Text { "{name} takes too long, and misses a turn." }
+
+pub fn put_out(name: Str, misses: Int) -> Text {
+  "{name} has missed {misses} turns, and is out of this round."
 }
 
 pub fn look(round: Round, viewer: Seat?) -> Text {
