@@ -17,8 +17,9 @@ pub type Pace { lines: Bucket }
 
 pub fn Pace.new() -> Pace { Pace { lines: Bucket.full(line_limit, Clock.monotonic()) } }
 
-// Call this for each line that arrives, before answering it.
-pub fn Pace.wait_for_turn(edit self, edit connection: listener.Connection) {
+// Call this for each line that arrives, before answering it. It waits in the slow lane if the
+// connection is sending too fast.
+pub fn Pace.throttle(edit self, edit connection: listener.Connection) {
   // Without this, every connection of a new flood would get its whole burst at full speed.
   has_backlog = connection.buffered().split('\n').get(line_limit.burst) is not none
   if not has_backlog and @lines.try_take(line_limit, Clock.monotonic()) is :allowed { return }

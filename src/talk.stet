@@ -1,4 +1,4 @@
-// Handles one connection: first at the gate, until the player joins a stall, and then at the stall.
+// Handles one connection. Its player is at the gate until they join a stall, and then has a place.
 import net
 import tasks
 import server/listener
@@ -22,104 +22,88 @@ pub const options: listener.Options = listener.Options {
   limits: tasks.Limits { cpu: :per_slice(10s), memory: 4 << 20 },
 }
 
+type Line = whole(Text) | too_long
+
+// Whatever the stall itself has to say comes through the player's outbox instead.
+type Reply = nothing | say(Text) | hang_up(Text)
+
 pub fn handle_connection(edit connection: listener.Connection) {
   connection.send("{view.greeting}\n")
-  var pace = Pace()
-  place = wait_at_gate(edit connection, edit pace) else return
-  connection.idle_timeout = stall_idle_timeout
-  visit_stall(edit connection, edit pace, place)
-}
-
-// Returns none if the connection should end instead.
-fn wait_at_gate(edit connection: listener.Connection, edit pace: Pace) -> Place? {
-  var is_first = true
+  var pace = Pace(), place: Place? = none
+  var line = read_first_line(edit connection)
   loop {
-    connection.mark_idle()
-    line = read_line_at_gate(edit connection, is_first)
-    is_first = false
-    pace.wait_for_turn(edit connection)
-    if line.is_blank() { continue }
-    request = command.parse(line) catch mistake {
-      // This client may be speaking some other protocol.
-      if mistake is :unknown {
-        refuse(edit connection, :unknown_at_gate)
-        return none
-      }
-
-      refuse(edit connection, mistake)
-      continue
+    pace.throttle(edit connection)
+    reply = obey(edit place, line) catch reason { refuse(reason, is_at_gate: place is none) }
+    match reply {
+      :nothing => {}
+      :say(text) => connection.send("{text}\n")
+      :hang_up(text) => return connection.send("{text}\n")
     }
 
-    match request {
-      :join(name, stall) => {
-        return market.join(stall, name) catch reason {
-          refuse(edit connection, reason)
-          continue
-        }
-      }
-      :act(_) => refuse(edit connection, :not_joined)
-      :help => connection.send("{view.help}\n")
-      :quit => {
-        connection.send("{view.goodbye}\n")
-        return none
-      }
+    line = if place is some(joined) {
+      read_at_stall(edit connection, joined) else return
+    } else {
+      :whole(read_at_gate(edit connection).utf8_lossy())
     }
   }
 }
 
-fn read_line_at_gate(edit connection: listener.Connection, is_first: Bool) -> Text {
-  var line = connection.read_line(max_line_size)
-  if not is_first { return line.utf8_lossy() }
+fn obey(edit place: Place?, line: Line) -> Reply fails Refusal {
+  :whole(text) = line else fail Refusal.long_line
+  if text.is_blank() { return :nothing }
+  match command.parse(text) {
+    :help => return :say(view.help)
+    :quit => return :hang_up(view.goodbye)
+    :join(name, stall) if place is none => place = market.join(stall, name)
+    :join(_, _) => fail Refusal.already_joined
+    :act(action) if place is some(joined) => joined.act(action)
+    :act(_) => fail Refusal.not_joined
+  }
 
-  // This may be an option code's last byte. If it isn't, it's read as a space.
-  if connection.had_crlf { line.push('\r') }
-  command.skip_preamble(line).utf8_lossy()
+  :nothing
 }
 
-// No slip of the fingers ends the connection here, since that would cost the player their round.
-fn visit_stall(edit connection: listener.Connection, edit pace: Pace, place: Place) {
+// A client who sends nonsense at the gate may be speaking some other protocol. At a stall, no slip
+// of the fingers ends the connection, since that would cost the player their round.
+fn refuse(reason: Refusal, is_at_gate: Bool) -> Reply {
+  if is_at_gate and reason is :unknown { return :hang_up(view.refusal(:unknown_at_gate)) }
+  :say(view.refusal(reason))
+}
+
+fn read_first_line(edit connection: listener.Connection) -> Line {
+  var bytes = read_at_gate(edit connection)
+
+  // This may be an option code's last byte. If it isn't, it's read as a space.
+  if connection.had_crlf { bytes.push('\r') }
+  :whole(command.skip_preamble(bytes).utf8_lossy())
+}
+
+// A line that's too long ends the connection, by way of `send_goodbye`.
+fn read_at_gate(edit connection: listener.Connection) -> List<u8> {
+  connection.mark_idle()
+  connection.read_line(max_line_size)
+}
+
+// Sends the stall's news until a line arrives. Returns none if the player is too far behind.
+fn read_at_stall(edit connection: listener.Connection, place: Place) -> Line? {
+  connection.idle_timeout = stall_idle_timeout
   loop {
     outbox = place.take_outbox()
     connection.send(outbox.text)
-    if outbox.is_last { return }
+    if outbox.is_last { return none }
 
     connection.mark_idle()
-    line = read_line_or_news(edit connection, edit pace, place) else continue
-    if line.is_blank() { continue }
-    request = command.parse(line) catch mistake {
-      refuse(edit connection, mistake)
-      continue
+    line = connection.read_line_or(
+      max_line_size,
+      place.changes(),
+      () => place.has_output(),
+    ) catch :too_long {
+      connection.skip_line()
+      return :too_long
     }
 
-    match request {
-      :join(_, _) => refuse(edit connection, :already_joined)
-      :act(action) => place.act(action) catch reason { refuse(edit connection, reason) }
-      :help => connection.send("{view.help}\n")
-      :quit => return connection.send("{view.goodbye}\n")
-    }
+    if line is some(bytes) { return :whole(bytes.utf8_lossy()) }
   }
-}
-
-// Returns none if there's something to send first, or if the line was too long.
-fn read_line_or_news(edit connection: listener.Connection, edit pace: Pace, place: Place) -> Text? {
-  line = connection.read_line_or(
-    max_line_size,
-    place.changes(),
-    () => place.has_output(),
-  ) catch :too_long {
-    connection.skip_line()
-    pace.wait_for_turn(edit connection)
-    refuse(edit connection, :long_line)
-    return none
-  }
-
-  text = (try line).utf8_lossy()
-  pace.wait_for_turn(edit connection)
-  text
-}
-
-fn refuse(edit connection: listener.Connection, reason: Refusal) {
-  connection.send("{view.refusal(reason)}\n")
 }
 
 // The listener calls this whenever a connection ends, unless handle_connection returned normally.
