@@ -302,11 +302,16 @@ fn is_same_pair(a: Thump, b: Thump) -> Bool {
 // Whatever a shopper could work out is true, so a free answer gives nothing away.
 pub proof fn deductions_are_true(round: Round, seat: Seat) {
   require seat < round.shoppers.size
-  claim every comparison: Comparison {
-    if odds.implies(round.shoppers[seat].heard, comparison) { fits(round.ranking, [comparison]) }
-  }
+  claim deduces_truly(round, seat)
 
   odds.what_follows_is_true(round.ranking, round.shoppers[seat].heard)
+}
+
+pub spec fn deduces_truly(round: Round, seat: Seat) -> Bool {
+  own = round.shoppers.get(seat) else return false
+  every comparison: Comparison {
+    if odds.implies(own.heard, comparison) { fits(round.ranking, [comparison]) }
+  }
 }
 
 // Whether neither way of comparing two melons follows from what the shopper has heard.

@@ -6,8 +6,8 @@ import ./outbox { Outbox, adds_line }
 import ./refusal { Refusal }
 import ./regular
 import ./round {
-  Overheard, Round, Seat, can_overhear, deal, deductions_are_true, has_answered, has_passed_turn,
-  max_shoppers, paid_numbers,
+  Overheard, Round, Seat, can_overhear, deal, deduces_truly, deductions_are_true, has_answered,
+  has_passed_turn, max_shoppers, paid_numbers,
 }
 import ./shopper { Shopper, overhearing_price }
 import ./view

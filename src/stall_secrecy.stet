@@ -3,7 +3,8 @@
 //
 // Each function does the same thing at two stalls, which may differ in all of those secrets, and
 // claims that the viewer is told the same at both. There's one for each way that a stall can
-// change.
+// change. An `unfold` has the prover read a method's body, where its claims don't say who is told
+// what.
 part of stall
 
 // The rounds agree on all that's public.
@@ -229,6 +230,9 @@ fn count_odds_at_both(edit a: Stall, edit b: Stall, viewer: Str, name: Str) {
   b.act(name, :play(:odds))
 }
 
+// A thump is paid for, or else it's free or refused, and the viewer is the thumper or somebody
+// else. The viewer is told something different in each of those four cases. The prover's search
+// runs out if it takes them together, so the last step splits them.
 fn thump_at_both(
   edit a: Stall,
   edit b: Stall,
@@ -240,15 +244,11 @@ fn thump_at_both(
   proved require know_alike(a, b, viewer) and told_alike(a, b, viewer)
   claim has_kept_secrets(old a, a, b, viewer)
 
-  proof same_place(a, b, viewer, name)
-  proof if a.round is some(one)
-      and b.round is some(other)
-      and a.visitors.first_where(visitor => visitor.name == name)?.seat is some(seat) {
-    deductions_are_true(one, seat)
-    deductions_are_true(other, seat)
-    prove one.is_sold(first) == other.is_sold(first)
-      and one.is_sold(second) == other.is_sold(second)
-    prove name != viewer or one.shoppers[seat] == other.shoppers[seat]
+  proof same_listener(a, b, viewer, name)
+
+  // A sold melon is refused at both stalls or at neither.
+  prove if a.round is some(one) and b.round is some(other) {
+    one.is_sold(first) == other.is_sold(first) and one.is_sold(second) == other.is_sold(second)
   }
 
   a.act(name, :play(:thump(first, second)))
@@ -262,41 +262,22 @@ fn thump_at_both(
       unfold Stall.play
     }
 
-    prove if is_paid and name != viewer { told_alike(a, b, viewer) } by {
-      unfold Stall.act
-      unfold Stall.play
-    }
-
-    prove if is_paid and name == viewer { told_alike(a, b, viewer) } by {
-      unfold Stall.act
-      unfold Stall.play
-    }
-
-    prove if not is_paid and name != viewer { told_alike(a, b, viewer) } by {
-      unfold Stall.act
-      unfold Stall.play
-    }
-
-    prove if not is_paid and name == viewer { told_alike(a, b, viewer) } by {
+    prove told_alike(a, b, viewer) by {
+      cases is_paid
+      cases name == viewer
       unfold Stall.act
       unfold Stall.play
     }
   }
 }
 
+// This has the same four cases. It's apart from a thump's proof because the prover's search also
+// runs out if one function covers both moves.
 fn overhear_at_both(edit a: Stall, edit b: Stall, viewer: Str, name: Str, number: Int) {
   proved require know_alike(a, b, viewer) and told_alike(a, b, viewer)
   claim has_kept_secrets(old a, a, b, viewer)
 
-  proof same_place(a, b, viewer, name)
-  proof if a.round is some(one)
-      and b.round is some(other)
-      and a.visitors.first_where(visitor => visitor.name == name)?.seat is some(seat) {
-    deductions_are_true(one, seat)
-    deductions_are_true(other, seat)
-    prove name != viewer or one.shoppers[seat] == other.shoppers[seat]
-  }
-
+  proof same_listener(a, b, viewer, name)
   a.act(name, :play(:overhear(number)))
   b.act(name, :play(:overhear(number)))
   proof if a.round is not none and know_alike(a, b, viewer) {
@@ -306,17 +287,9 @@ fn overhear_at_both(edit a: Stall, edit b: Stall, viewer: Str, name: Str, number
       unfold Stall.play
     }
 
-    prove if is_paid { told_alike(a, b, viewer) } by {
-      unfold Stall.act
-      unfold Stall.play
-    }
-
-    prove if not is_paid and name != viewer { told_alike(a, b, viewer) } by {
-      unfold Stall.act
-      unfold Stall.play
-    }
-
-    prove if not is_paid and name == viewer { told_alike(a, b, viewer) } by {
+    prove told_alike(a, b, viewer) by {
+      cases is_paid
+      cases name == viewer
       unfold Stall.act
       unfold Stall.play
     }
@@ -340,10 +313,34 @@ pub proof fn regulars_never_cheat(a: Round, b: Round, seat: Seat) {
   same_unsold(a, b)
 }
 
+// A name picks out the same visitor at both stalls.
 proof fn same_place(a: Stall, b: Stall, viewer: Str, name: Str) {
   require told_alike(a, b, viewer)
   claim a.visitors.find_where(visitor => visitor.name == name)
     == b.visitors.find_where(visitor => visitor.name == name)
+}
+
+// What holds at both stalls before a player asks about a pair. If that player is the viewer, they
+// know the same at both and it's true at both, so a free answer is the same at both too.
+proof fn same_listener(a: Stall, b: Stall, viewer: Str, name: Str) {
+  require know_alike(a, b, viewer), told_alike(a, b, viewer)
+  claim a.visitors.find_where(visitor => visitor.name == name)
+    == b.visitors.find_where(visitor => visitor.name == name)
+  claim if a.round is some(one)
+      and b.round is some(other)
+      and a.visitors.first_where(visitor => visitor.name == name)?.seat is some(seat) {
+    deduces_truly(one, seat)
+      and deduces_truly(other, seat)
+      and (name != viewer or one.shoppers[seat] == other.shoppers[seat])
+  }
+
+  same_place(a, b, viewer, name)
+  if a.round is some(one)
+      and b.round is some(other)
+      and a.visitors.first_where(visitor => visitor.name == name)?.seat is some(seat) {
+    deductions_are_true(one, seat)
+    deductions_are_true(other, seat)
+  }
 }
 
 proof fn same_unsold(a: Round, b: Round) {
