@@ -13,7 +13,7 @@ import ./shopper { Shopper, overhearing_price }
 import ./view
 
 part stall_clock, stall_people, stall_play, stall_regulars
-part stall_list_secrecy, stall_proof, stall_secrecy
+part stall_after, stall_list_secrecy, stall_proof, stall_secrecy
 
 // A person or a regular. One who came after the round began has no seat, and only watches.
 type Visitor { name: Name, seat: Seat? = none, missed_turns: Int = 0, outbox: Outbox = Outbox {} }

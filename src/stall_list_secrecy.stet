@@ -1,4 +1,9 @@
 // The case of stall_secrecy.stet in which somebody overhears a list. Nothing calls this code.
+//
+// It has a file of its own because it differs from the other cases in two ways. Its claim has an
+// exception, since everyone is told which of a list's thumps were paid for, and the coins only show
+// how many. And a list sends up to three messages, so the proof goes through it in stages: first
+// the whole action, then the hearing, and then the report.
 part of stall
 
 fn overhear_list_at_both(
@@ -17,8 +22,8 @@ fn overhear_list_at_both(
   a.act(name, :play(:overhear_list(numbers)))
   b.act(name, :play(:overhear_list(numbers)))
   if one.round is not none and one.visitor(name).seat is some(seat) {
-    prove a == after_list(one, name, seat, numbers)
-        and b == after_list(other, name, seat, numbers) by {
+    prove a == after_overhear_list(one, name, seat, numbers)
+        and b == after_overhear_list(other, name, seat, numbers) by {
       unfold Stall.act
       unfold Stall.play
     }
@@ -32,7 +37,7 @@ fn overhear_list_at_both(
   }
 }
 
-// This takes the move a step at a time, so that the proof can speak of each stage.
+// This repeats the list's case of `play` a line at a time, as stall_after.stet explains.
 fn hear_list_at_both(
   edit a: Stall,
   edit b: Stall,
@@ -45,10 +50,11 @@ fn hear_list_at_both(
   proved require a.round is not none and a.visitor(name).seat == seat
   claim has_kept_secrets(old a, a, b, viewer)
     or would_pay_for(old a, name, numbers) != would_pay_for(old b, name, numbers)
-  claim a == after_list(old a, name, seat, numbers) and b == after_list(old b, name, seat, numbers)
+  claim a == after_overhear_list(old a, name, seat, numbers)
+    and b == after_overhear_list(old b, name, seat, numbers)
 
   proof same_place(a, b, viewer, name)
-  whole = (after_list(a, name, seat, numbers), after_list(b, name, seat, numbers))
+  whole = (after_overhear_list(a, name, seat, numbers), after_overhear_list(b, name, seat, numbers))
   paid = (would_pay_for(a, name, numbers), would_pay_for(b, name, numbers))
   here = a.hear_or_refuse(name, seat, numbers)
   there = b.hear_or_refuse(name, seat, numbers)
@@ -76,14 +82,15 @@ fn report_list_at_both(
   there: [Overheard],
 ) {
   proved require told_alike(a, b, viewer)
-  claim a == reported(old a, name, seat, here) and b == reported(old b, name, seat, there)
+  claim a == after_report_list(old a, name, seat, here)
+    and b == after_report_list(old b, name, seat, there)
   claim know_alike(a, b, viewer) == know_alike(old a, old b, viewer)
   spec are_alike = know_alike(old a, old b, viewer)
     and paid_numbers(here) == paid_numbers(there)
     and (name != viewer or (here.size == there.size and view.answers(here) == view.answers(there)))
   claim if are_alike { told_alike(a, b, viewer) }
 
-  whole = (reported(a, name, seat, here), reported(b, name, seat, there))
+  whole = (after_report_list(a, name, seat, here), after_report_list(b, name, seat, there))
   paid = (paid_numbers(here), paid_numbers(there))
   if not paid.0.is_empty() { a.announce(view.overhearing(name, paid.0)) }
   if not paid.1.is_empty() { b.announce(view.overhearing(name, paid.1)) }
@@ -100,30 +107,9 @@ fn report_list_at_both(
   }
 
   prove if are_alike { told_alike(a, b, viewer) }
+
+  // These are the steps that `report_list` takes.
   prove a == whole.0 and b == whole.1
-}
-
-fn reported(take stall: Stall, name: Str, seat: Seat, overheard: [Overheard]) -> Stall {
-  if not overheard.is_empty() { stall.report_list(name, seat, overheard) }
-  stall
-}
-
-// Returns an empty list after a refusal.
-fn Stall.hear_or_refuse(
-  edit self,
-  name: Str,
-  seat: Seat,
-  numbers: ThumpNumbers,
-) -> List<Overheard> {
-  @current_round().overhear_list(seat, numbers) catch reason {
-    @refuse(name, reason)
-    []
-  }
-}
-
-fn after_list(take stall: Stall, name: Str, seat: Seat, numbers: ThumpNumbers) -> Stall {
-  overheard = stall.hear_or_refuse(name, seat, numbers)
-  reported(stall, name, seat, overheard)
 }
 
 // The numbers in a list that the player would pay for.
@@ -132,6 +118,7 @@ fn would_pay_for(take stall: Stall, name: Str, numbers: ThumpNumbers) -> List<In
   paid_numbers(stall.hear_or_refuse(name, seat, numbers))
 }
 
+// A shopper who knows the same after a list at both stalls was given the same answers at both.
 proof fn same_answers(
   a: Round,
   b: Round,

@@ -28,7 +28,11 @@ pub fn Stall.join(edit self, name: Name) fails Refusal {
   claim if succeeds { @visitor(name).seat is none }
   claim @round == old @round
   claim old @turn_deadline is none or @turn_deadline == old @turn_deadline
-  claim if succeeds { has_started_clock(admitted(old self, name), self) } else { self == old self }
+  claim if succeeds {
+    has_started_clock(after_admit(old self, name), self)
+  } else {
+    self == old self
+  }
 
   if @visitors.any(visitor => visitor.name == name) { fail Refusal.name_taken }
   if @people_count() >= max_people { fail Refusal.stall_full }
@@ -40,6 +44,7 @@ pub fn Stall.join(edit self, name: Name) fails Refusal {
   }
 }
 
+// The proof of secrecy repeats these lines, in `admit_at_both`.
 fn Stall.admit(edit self, name: Name) {
   proved require @people_count() < max_people and every other in @visitors { other.name != name }
 

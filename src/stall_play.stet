@@ -17,6 +17,7 @@ fn Stall.start_round(edit self) {
   @begin_turn()
 }
 
+// The proof of secrecy repeats these lines, in `deal_in_at_both`.
 fn Stall.deal_in(edit self, take round: Round) {
   claim @round == old round and @visitors.size == old @visitors.size
   claim every at, was in old @visitors {
@@ -81,6 +82,7 @@ fn Stall.play(edit self, name: Str, move: Move) fails Refusal {
   }
 }
 
+// The proof of secrecy repeats these lines, in `report_list_at_both`.
 fn Stall.report_list(edit self, name: Str, seat: Seat, overheard: [Overheard]) {
   paid = paid_numbers(overheard)
   if not paid.is_empty() { @announce(view.overhearing(name, paid)) }

@@ -85,14 +85,6 @@ spec fn is_seated(was: Visitor, now: Visitor, shoppers: [Shopper]) -> Bool {
     and adds_line(was.outbox, now.outbox, view.briefing(shoppers[seat]))
 }
 
-fn admitted(take stall: Stall, name: Name) -> Stall {
-  proved require stall.people_count() < max_people
-  proved require every other in stall.visitors { other.name != name }
-
-  stall.admit(name)
-  stall
-}
-
 // The clock starts if a round is under way, and it wasn't running.
 spec fn has_started_clock(before: Stall, after: Stall) -> Bool {
   if before.round is none or before.turn_deadline is not none { return after == before }
@@ -102,13 +94,8 @@ spec fn has_started_clock(before: Stall, after: Stall) -> Bool {
     and every at, was in before.visitors { is_told(was, after.visitors[at], time_limit_notice) }
 }
 
-fn with_round(take stall: Stall, round: Round) -> Stall {
-  stall.deal_in(round)
-  stall
-}
-
 spec fn has_started_round(before: Stall, after: Stall) -> Bool {
-  after.round is some(round) and has_begun_turn(with_round(before, round), after)
+  after.round is some(round) and has_begun_turn(after_deal_in(before, round), after)
 }
 
 spec fn has_dismissed(before: Stall, after: Stall, count: Int) -> Bool {

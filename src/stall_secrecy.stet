@@ -65,14 +65,14 @@ pub fn join_at_both(edit a: Stall, edit b: Stall, viewer: Str, name: Name) {
   b.join(name) catch _ {}
 }
 
-// This takes `admit` a step at a time, so that the proof can speak of each stage.
+// This repeats `admit` a line at a time, as stall_after.stet explains.
 fn admit_at_both(edit a: Stall, edit b: Stall, viewer: Str, name: Name) {
   proved require know_alike(a, b, viewer) and told_alike(a, b, viewer)
   proved require a.people_count() < max_people and every other in a.visitors { other.name != name }
   claim told_alike(a, b, viewer)
-  claim a == admitted(old a, name) and b == admitted(old b, name)
+  claim a == after_admit(old a, name) and b == after_admit(old b, name)
 
-  whole = (admitted(a, name), admitted(b, name))
+  whole = (after_admit(a, name), after_admit(b, name))
   a.announce(view.arrival(name))
   b.announce(view.arrival(name))
   prove told_alike(a, b, viewer)
@@ -165,13 +165,13 @@ fn start_at_both(edit a: Stall, edit b: Stall, viewer: Str, name: Str) {
   }
 }
 
-// This takes `deal_in` a step at a time, so that the proof can speak of each stage.
+// This repeats `deal_in` a line at a time, as stall_after.stet explains.
 fn deal_in_at_both(edit a: Stall, edit b: Stall, viewer: Str, one: Round, other: Round) {
   proved require told_alike(a, b, viewer)
   claim if know_alike(a, b, viewer) { told_alike(a, b, viewer) }
-  claim a == with_round(old a, one) and b == with_round(old b, other)
+  claim a == after_deal_in(old a, one) and b == after_deal_in(old b, other)
 
-  whole = (with_round(a, one), with_round(b, other))
+  whole = (after_deal_in(a, one), after_deal_in(b, other))
   spec are_alike = look_alike(one, other)
   prove if are_alike { order_of_play(one) == order_of_play(other) }
   a.announce(view.opening(order_of_play(one)))
