@@ -2,7 +2,7 @@
 import rate_limit { Bucket, BucketLimit }
 import shared_state { SharedState, Table, Tx, Visitor }
 import tasks
-import ./command { Action, Name, max_regulars }
+import ./command { Action, Name }
 import ./outbox { Outbox }
 import ./refusal { Refusal }
 import ./stall { Stall }
@@ -12,6 +12,10 @@ const regular_is_due = tasks.Notify.new()
 
 // However many stalls have regulars, they get no more of the server than this many players would.
 const max_regulars_moving = 8
+
+// Every busy connection gets a line answered between two batches of regulars' turns, so a batch of
+// one would be too slow in a flood. Every stall waits during a batch, so it can't be long either.
+const max_turns_at_once = 5
 
 // Each arrival is announced, so a flood of them would fill the shoppers' outboxes and cut them off.
 const arrival_limit: BucketLimit = BucketLimit { n: 30, per: 1m, burst: 30 }
@@ -86,14 +90,15 @@ fn end_overdue_turn(stall_name: Str, now: MonotonicTime) {
   })
 }
 
-// Goes round the stalls a lap at a time, so that none waits for another's whole round. The
-// sleep keeps a turn that panics from being tried again without a break.
+// Goes round the stalls where a regular is due to move, and takes a few turns at each, so that none
+// waits for another's whole round. The sleep keeps a turn that panics from being tried again
+// without a break.
 fn play_regulars() {
   while tasks.sleep(1ms) is :woke
       and regular_is_due.wait_until(() => not awaiting_regulars().is_empty()) {
     due = awaiting_regulars()
     tasks.each_index(due.size, max_tasks: max_regulars_moving, at => {
-      tasks.isolated(() => take_regulars_lap(due[at])) catch why {
+      tasks.isolated(() => take_regulars_turns(due[at])) catch why {
         Log.line("couldn't take a regular's turn: {why}")
       }
 
@@ -109,13 +114,13 @@ fn awaiting_regulars() -> List<Text> {
   )
 }
 
-// Every busy connection gets a line answered between two calls, so one turn for each call would be
-// too slow in a flood. A turn is any overhearing, and then a thump or a purchase. The last shopper
-// takes all of its turns.
-fn take_regulars_lap(stall_name: Str) {
+// Takes a batch of regulars' turns at one stall, and stops early at a person's turn or the results.
+// A turn here is all that one regular does until the move passes to somebody else, so the last
+// shopper in a round finishes its shopping in one.
+fn take_regulars_turns(stall_name: Str) {
   shared_state.change(Market, (state, tx) => {
     edit stall = state.stalls.get_to_edit(stall_name) else return  // Everyone may have just left.
-    for _ in 0..max_regulars {
+    for _ in 0..max_turns_at_once {
       mover = stall.regular_to_move() else break
       while stall.regular_to_move() == mover { stall.move_regular() }
     }
