@@ -243,16 +243,16 @@ pub fn Round.overhear_list(edit self, seat: Seat, numbers: [Int]) -> List<Overhe
     invariant is_priced_fairly(was.heard, overheard)
     invariant has_paid_for(old self, self, seat, overheard)
     invariant was.coins - @shoppers[seat].coins
-      <= overhearing_price * coins_needed(was, @thumps, numbers, at)
+      <= overhearing_price * open_pairs_among(was, @thumps, numbers, at)
 
     asked = @thumps[number - 1]
 
     // The coins can't run out partway.
     spec so_far = @shoppers[seat].heard
-    proof more_need_no_fewer(was, @thumps, numbers, at + 1, numbers.size)
+    proof more_have_no_fewer(was, @thumps, numbers, at + 1, numbers.size)
     proof nothing_is_forgotten(was.heard, news(overheard))
     proof deductions_are_true(self, seat)
-    prove needs_coin(was, @thumps, numbers, at)
+    prove is_open_pair(was, @thumps, numbers, at)
       or not is_news(@shoppers[seat], asked.first, asked.second)
     hearing = @listen(seat, asked, overhearing_price)
     proof nothing_is_forgotten(so_far, [hearing.comparison])
@@ -281,11 +281,11 @@ fn Round.check_list(self, seat: Seat, numbers: [Int]) fails Refusal {
 // How many different pairs of melons there are that the shopper can't yet compare.
 fn count_open_pairs(own: Shopper, thumps: [Thump], numbers: [Int]) -> Int {
   proved require are_listed(thumps, numbers)
-  claim result == coins_needed(own, thumps, numbers, numbers.size)
+  claim result == open_pairs_among(own, thumps, numbers, numbers.size)
 
   var count = 0
   for at, number in numbers {
-    invariant count == coins_needed(own, thumps, numbers, at)
+    invariant count == open_pairs_among(own, thumps, numbers, at)
 
     thump = thumps[number - 1]
     is_repeat = numbers[..at].any(earlier => is_same_pair(thumps[earlier - 1], thump))

@@ -5,14 +5,17 @@ part of round
 pub spec fn can_overhear(own: Shopper, thumps: [Thump], numbers: [Int]) -> Bool {
   own.is_shopping()
     and are_listed(thumps, numbers)
-    and own.coins >= overhearing_price * coins_needed(own, thumps, numbers, numbers.size)
+    and own.coins >= overhearing_price * open_pairs_among(own, thumps, numbers, numbers.size)
 }
 
 pub spec fn why_refused(own: Shopper, thumps: [Thump], numbers: [Int]) -> Refusal {
   if not own.is_shopping() { return :not_shopping }
   if not are_listed(thumps, numbers) { return :no_such_thump }
   if own.coins == 0 { return :too_poor }
-  :list_too_dear(overhearing_price * coins_needed(own, thumps, numbers, numbers.size), own.coins)
+  :list_too_dear(
+    overhearing_price * open_pairs_among(own, thumps, numbers, numbers.size),
+    own.coins,
+  )
 }
 
 spec fn are_listed(thumps: [Thump], numbers: [Int]) -> Bool {
@@ -20,14 +23,15 @@ spec fn are_listed(thumps: [Thump], numbers: [Int]) -> Bool {
 }
 
 // How many of the first `count` numbers ask about a new pair, which the shopper can't yet compare.
-spec fn coins_needed(own: Shopper, thumps: [Thump], numbers: [Int], count: Int) -> Int {
+spec fn open_pairs_among(own: Shopper, thumps: [Thump], numbers: [Int], count: Int) -> Int {
   claim 0 <= result <= max(count, 0)
 
   if count <= 0 { return 0 }
-  coins_needed(own, thumps, numbers, count - 1) + Int(needs_coin(own, thumps, numbers, count - 1))
+  open_pairs_among(own, thumps, numbers, count - 1)
+    + Int(is_open_pair(own, thumps, numbers, count - 1))
 }
 
-spec fn needs_coin(own: Shopper, thumps: [Thump], numbers: [Int], at: Int) -> Bool {
+spec fn is_open_pair(own: Shopper, thumps: [Thump], numbers: [Int], at: Int) -> Bool {
   number = numbers.get(at) else return false
   thump = thumps.get(number - 1) else return false
   is_news(own, thump.first, thump.second) and not any before in 0..at {
@@ -37,7 +41,7 @@ spec fn needs_coin(own: Shopper, thumps: [Thump], numbers: [Int], at: Int) -> Bo
   }
 }
 
-proof fn more_need_no_fewer(
+proof fn more_have_no_fewer(
   own: Shopper,
   thumps: [Thump],
   numbers: [Int],
@@ -45,11 +49,12 @@ proof fn more_need_no_fewer(
   count: Int,
 ) {
   require some_count <= count
-  claim coins_needed(own, thumps, numbers, some_count) <= coins_needed(own, thumps, numbers, count)
+  claim open_pairs_among(own, thumps, numbers, some_count)
+    <= open_pairs_among(own, thumps, numbers, count)
   decreases count - some_count
 
   if some_count < count {
-    more_need_no_fewer(own, thumps, numbers, some_count, count - 1)
+    more_have_no_fewer(own, thumps, numbers, some_count, count - 1)
   }
 }
 
