@@ -5,7 +5,7 @@ import ./refusal { Refusal }
 import ./shopper { Purchase, Shopper, overhearing_price, starting_coins, thump_price }
 import ./shuffle { shuffled }
 
-part round_proof
+part round_list_proof, round_proof
 
 // The ranks that shoppers may want.
 pub const middle_ranks: List<Rank> = [4, 5, 6, 7, 8, 9]
@@ -143,14 +143,6 @@ pub fn Round.unsold(self) -> List<Melon> {
   claim lists_unsold(result, @shoppers)
 
   all_melons.filter(melon => not @is_sold(melon))
-}
-
-spec fn lists_unsold(listed: [Melon], shoppers: [Shopper]) -> Bool {
-  every melon in 0..melon_count {
-    listed.has(melon) != any shopper in shoppers {
-      shopper.status is :bought(purchase) and purchase.melon == melon
-    }
-  }
 }
 
 // If the shopper could have worked the answer out, this only reminds them, and the turn stays
@@ -297,61 +289,6 @@ fn count_open_pairs(own: Shopper, thumps: [Thump], numbers: [Int]) -> Int {
 
 fn is_same_pair(a: Thump, b: Thump) -> Bool {
   (a.first, a.second) == (b.first, b.second) or (a.first, a.second) == (b.second, b.first)
-}
-
-// Whatever a shopper could work out is true, so a free answer gives nothing away.
-pub proof fn deductions_are_true(round: Round, seat: Seat) {
-  require seat < round.shoppers.size
-  claim deduces_truly(round, seat)
-
-  odds.what_follows_is_true(round.ranking, round.shoppers[seat].heard)
-}
-
-pub spec fn deduces_truly(round: Round, seat: Seat) -> Bool {
-  own = round.shoppers.get(seat) else return false
-  every comparison: Comparison {
-    if odds.implies(own.heard, comparison) { fits(round.ranking, [comparison]) }
-  }
-}
-
-// Whether neither way of comparing two melons follows from what the shopper has heard.
-pub spec fn is_news(shopper: Shopper, a: Melon, b: Melon) -> Bool {
-  a != b
-    and not odds.implies(shopper.heard, Comparison { riper: a, greener: b })
-    and not odds.implies(shopper.heard, Comparison { riper: b, greener: a })
-}
-
-spec fn can_afford(shopper: Shopper, comparison: Comparison, price: Int) -> Bool {
-  shopper.coins >= price or odds.implies(shopper.heard, comparison)
-}
-
-// What already follows changes nothing. News is remembered, and only its hearer pays for it.
-spec fn is_fair(before: Round, after: Round, seat: Seat, hearing: Hearing, price: Int) -> Bool {
-  was = before.shoppers.get(seat) else return false
-  now = after.shoppers.get(seat) else return false
-  if odds.implies(was.heard, hearing.comparison) { return hearing.is_free and after == before }
-  not hearing.is_free
-    and now.coins == was.coins - price
-    and now.heard == was.heard + [hearing.comparison]
-    and now.is_shopping()
-    and changes_only(before, after, seat)
-}
-
-spec fn changes_only(before: Round, after: Round, seat: Seat) -> Bool {
-  every other, was in before.shoppers { other == seat or after.shoppers.get(other) == was }
-}
-
-// Whether the turn is with the first shopper after this seat, going round, who's still shopping.
-pub spec fn has_passed_turn(round: Round, seat: Seat) -> Bool {
-  every other, shopper in round.shoppers {
-    if shopper.is_shopping() {
-      round.turn is some(next) and seats_along(round, seat, next) <= seats_along(round, seat, other)
-    }
-  }
-}
-
-spec fn seats_along(round: Round, from: Int, to: Int) -> Int {
-  if to > from { to - from } else { to - from + round.shoppers.size }
 }
 
 pub fn Round.buy(edit self, seat: Seat, melon: Melon) fails Refusal {
