@@ -2,6 +2,8 @@ import tasks
 
 with Market = new()
 
+fn Place.news(self) -> Text { @take_outbox().text }
+
 test "a stall lets in 30 arrivals at once, and then one every two seconds" {
   ann = join("porch", "ann")
   for _ in 0..29 {
@@ -9,7 +11,7 @@ test "a stall lets in 30 arrivals at once, and then one every two seconds" {
     _ = join("porch", "bob")
   }
 
-  _ = ann.take_outbox()
+  _ = ann.news()
   expect join("porch", "cy") fails :too_busy
   _ = join("yard", "cy")
   _ = tasks.sleep(1900ms)
@@ -17,7 +19,7 @@ test "a stall lets in 30 arrivals at once, and then one every two seconds" {
   _ = tasks.sleep(100ms)
   _ = join("porch", "cy")
   expect join("porch", "cy") fails :too_busy
-  expect ann.take_outbox().text == "cy arrives.\ncy leaves.\n"
+  expect ann.news() == "cy arrives.\ncy leaves.\n"
 }
 
 test "each change in the number of regulars counts as one arrival" {
@@ -45,8 +47,6 @@ test "nothing is kept of a deserted stall" {
   join("porch", "ann").act(:regulars(each(0, 3)))
   expect shared_state.read(Market, state => state.stalls.size() + state.arrivals.size()) == 0
 }
-
-fn Place.news(self) -> Text { @take_outbox().text }
 
 // Returns ann's and bob's places, in a round with four regulars.
 fn start_with_regulars() -> List<Place> {
@@ -94,7 +94,7 @@ fn take_step(edit rivals: List<Place>, step: Step) {
     :act(who, action) => if rivals.first_where(place => place.name.starts_with(who.name))
         is some(place) {
       place.act(action) catch :too_busy {}
-      _ = place.take_outbox()
+      _ = place.news()
     }
   }
 }

@@ -2,33 +2,97 @@ import random
 import ./melons { Rank, Ranking }
 import ./outbox { max_outbox_size }
 
-// A round in which ann goes first and wants rank 6, bob goes second, and cy watches.
-fn stall_with(ranking: Ranking = all_melons, bob_wants: Rank = 7) -> Stall {
-  Stall {
-    name: "test",
-    visitors: [
-      Visitor { name: "ann", seat: 0 },
-      Visitor { name: "bob", seat: 1 },
-      Visitor { name: "cy" },
-    ],
-    round: Round(ranking, [("ann", 6), ("bob", bob_wants)]),
+// Makes a stall that's between rounds. Nobody has any news waiting.
+fn stall_of(people: [Name], regulars: RegularCount = 0) -> Stall {
+  var stall = Stall("test")
+  for name in people { stall.join(name) }
+  stall.act(people[0], :regulars(regulars))
+  stall.discard_news()
+  stall
+}
+
+// Makes a stall whose round has a known deal. Ann goes first and wants rank 6, bob goes second, and
+// cy watches. Ann and bob have taken turns to make any thumps. Nobody has any news waiting.
+fn stall_in_round(
+  ranking: Ranking = all_melons,
+  bob_wants: Rank = 7,
+  thumps: [Text] = [],
+) -> Stall {
+  var stall = stall_of(["ann", "bob"])
+  stall.deal_in(Round(ranking, [("ann", 6), ("bob", bob_wants)]))
+  stall.begin_turn()
+  stall.join("cy")
+  for at, pair in thumps {
+    stall.have_thumped(if at % 2 == 0 { "ann" } else { "bob" }, pair)
   }
+
+  stall.discard_news()
+  stall
+}
+
+const six_pairs: List<Text> = ["a b", "c d", "e f", "g h", "i j", "k l"]
+
+// Returns all that the visitor has been told since they were last asked.
+fn Stall.news(edit self, name: Str) -> Text { @take_outbox(name).text }
+
+fn Stall.discard_news(edit self) {
+  for name in @names() { _ = @news(name) }
 }
 
 // Returns what the visitor is told in answer to a line.
 fn Stall.ask(edit self, name: Str, line: Str) -> Text {
   :act(action) = command.parse(line) else panic("that isn't an action")
-  _ = @take_outbox(name)
+  _ = @news(name)
   @act(name, action)
-  @take_outbox(name).text
+  @news(name)
 }
 
+// Checks that the line gets this advice, and that nothing else comes of it.
+fn Stall.expect_refusal(edit self, name: Str, line: Str, advice: Str) {
+  before = self
+  expect @ask(name, line) == "! {advice}\n"
+  expect self == before
+}
+
+fn Stall.skip_to(edit self, name: Str) {
+  while @current_round().turn != @visitor(name).seat { @current_round().skip_turn() }
+}
+
+// The shopper pays for a thump, whoever's turn it was.
+fn Stall.have_thumped(edit self, name: Str, pair: Str) {
+  @skip_to(name)
+  expect @ask(name, "thump {pair}").contains(" thumps ")
+}
+
+// Bob thumps the pairs, and ann then spends all but 2 coins on the melons from G to L, which have
+// to be ranked in that order. She goes from the widest gap down, so none is free, and only K and L
+// are left to compare. It's then her turn, and nobody has any news waiting.
+fn Stall.make_ann_poor(edit self, bobs_pairs: [Str]) {
+  for pair in bobs_pairs { @have_thumped("bob", pair) }
+  for gap in reverse 1..6 {
+    for first in 6..12 - gap {
+      if first == 10 { continue }
+      @have_thumped("ann", "{melons.letter(first)} {melons.letter(first + gap)}")
+    }
+  }
+
+  expect @current_round().shoppers[0].coins == 2
+  @skip_to("ann")
+  @discard_news()
+}
+
+fn Stall.let_regulars_move(edit self) {
+  while @regular_to_move() is not none { @move_regular() }
+}
+
+const no_coins_advice = "You can't afford that. Buying a melon needs no coins."
+
 test "a thump that follows is free, keeps the turn, and isn't announced" {
-  var stall = stall_with()
+  var stall = stall_in_round()
   _ = stall.ask("ann", "thump a b")
   _ = stall.ask("bob", "thump b c")
   _ = stall.ask("ann", "overhear 2")
-  _ = stall.take_outbox("bob")
+  _ = stall.news("bob")
   expect stall.ask("ann", "thump a c") == """
     C sounds deeper than A. That follows from what you've heard, so it's free.
     It's still your turn.
@@ -37,20 +101,8 @@ test "a thump that follows is free, keeps the turn, and isn't announced" {
   expect not stall.has_output("bob")
 }
 
-// Ann and bob take turns to thump the pairs. Nobody has any news waiting.
-fn stall_after(pairs: Str = "a b,c d,e f,g h,i j,k l", ranking: Ranking = all_melons) -> Stall {
-  var stall = stall_with(ranking)
-  for at, pair in pairs.split(',').list() {
-    expect stall.ask(if at % 2 == 0 { "ann" } else { "bob" }, "thump {pair}").contains(" thumps ")
-  }
-
-  for name in stall.names() { _ = stall.take_outbox(name) }
-
-  stall
-}
-
 test "a list gets one announcement, a line for each thump and a bill" {
-  var stall = stall_after()
+  var stall = stall_in_round(thumps: six_pairs)
   expect stall.ask("ann", "overhear 6 #2 4") == """
     ann overhears #6, #2 and #4.
     #6: L sounds deeper than K.
@@ -68,7 +120,7 @@ test "a list gets one announcement, a line for each thump and a bill" {
 }
 
 test "a list can be overheard on another's turn" {
-  var stall = stall_after()
+  var stall = stall_in_round(thumps: six_pairs)
   expect stall.ask("bob", "overhear 1 3") == """
     bob overhears #1 and #3.
     #1: B sounds deeper than A.
@@ -80,13 +132,13 @@ test "a list can be overheard on another's turn" {
 }
 
 test "one number is answered in the short way" {
-  var stall = stall_after()
+  var stall = stall_in_round(thumps: six_pairs)
   expect stall.ask("ann", "overhear 2")
     == "ann overhears #2.\nD sounds deeper than C, so it's riper. You have 23 coins left.\n"
 }
 
 test "only the thumps in a list that were paid for are announced and billed" {
-  var stall = stall_after()
+  var stall = stall_in_round(thumps: six_pairs)
   expect stall.ask("ann", "overhear 1 2 2") == """
     ann overhears #2.
     #1: B sounds deeper than A.
@@ -105,78 +157,54 @@ test "only the thumps in a list that were paid for are announced and billed" {
   expect not stall.has_output("bob")
 }
 
-// Checks that the line gets this advice, and that nothing else comes of it.
-fn Stall.expect_refusal(edit self, name: Str, line: Str, refusal: Refusal) {
-  before = self
-  reply = @ask(name, line)
-  expect reply.starts_with("! ") and reply == "{view.refusal(refusal)}\n"
-  expect self == before
-}
-
 test "a list with a number that no thump has is refused whole" {
-  var stall = stall_after()
-  stall.expect_refusal("ann", each("overhear 2 7", "overhear 0 2", "overhear 2 -1"), :no_such_thump)
+  var stall = stall_in_round(thumps: six_pairs)
+  stall.expect_refusal(
+    "ann",
+    each("overhear 2 7", "overhear 0 2", "overhear 2 -1"),
+    "There's no thump with that number. `look` lists them.",
+  )
   look = stall.ask("ann", "look")
   expect look.contains("ann has 24 coins") and look.contains("C ? D")
 }
 
 test "a list that costs too much is refused whole, and a shorter one can take the last coins" {
-  var stall = stall_after("a f,g h,a e,i j,b f,k l")
-  for pair in ["a d", "b e", "c f", "a c", "b d", "c e", "d f", "a b", "b c", "c d", "d e"] {
-    expect stall.ask("ann", "thump {pair}").contains(" thumps ")
-    stall.current_round().skip_turn()
-  }
-
-  _ = stall.news("ann")
-  stall.expect_refusal("ann", "overhear 2 4 6", :list_too_dear(3, 2))
-  expect stall.ask("ann", "overhear 2 4").ends_with("That cost 2 coins. You have 0 coins left.\n")
-}
-
-const no_coins_advice = "! You can't afford that. Buying a melon needs no coins.\n"
-
-// Bob has thumped A and B (#1), B and C (#3) and A and C (#5). Ann has 2 coins, and has heard
-// nothing of those three, which are the greenest, in the order given.
-fn stall_with_poor_ann(greenest: [Melon]) -> Stall {
-  var stall = stall_with(greenest + all_melons[3..])
-  stall.current_round().skip_turn()
-  for (bobs, anns) in [("a b", "d l"), ("b c", "d k"), ("a c", "d j")] {
-    _ = stall.ask("bob", "thump {bobs}")
-    _ = stall.ask("ann", "thump {anns}")
-  }
-
-  for pair in ["d i", "d h", "d g", "d f", "e l", "e k", "e j", "e i", "e h", "e g", "e f"] {
-    stall.current_round().skip_turn()
-    _ = stall.ask("ann", "thump {pair}")
-  }
-
-  for name in stall.names() { _ = stall.take_outbox(name) }
-
-  expect stall.current_round().thumps.size == 17
-  stall
+  var stall = stall_in_round()
+  stall.make_ann_poor(["a b", "c d", "e f"])
+  stall.expect_refusal(
+    "ann",
+    "overhear 1 2 3",
+    "That list needs 3 coins in hand, and you have 2. Try a shorter one.",
+  )
+  expect stall.ask("ann", "overhear 1 2").ends_with("That cost 2 coins. You have 0 coins left.\n")
 }
 
 test "a list that's too dear says how many coins it needs" {
-  // In the other two orders, bob's third thump would have been free, and so had no number.
+  // In the other two orders of A, B and C, bob's third thump would be free, and so have no number.
   orders: List<List<Melon>> = [[0, 2, 1], [2, 0, 1], [1, 0, 2], [1, 2, 0]]
-  var stall = stall_with_poor_ann(orders[each(0..4)])
-  before = stall
-  expect stall.ask("ann", each("overhear 1 3 5", "overhear 1 1 3 5"))
-    == "! That list needs 3 coins in hand, and you have 2. Try a shorter one.\n"
-  expect stall == before
+  var stall = stall_in_round(orders[each(0..4)] + all_melons[3..])
+  stall.make_ann_poor(["a b", "b c", "a c"])
+  stall.expect_refusal(
+    "ann",
+    each("overhear 1 2 3", "overhear 1 1 2 3"),
+    "That list needs 3 coins in hand, and you have 2. Try a shorter one.",
+  )
 
   _ = stall.ask("ann", "overhear 1")
-  expect stall.ask("ann", "overhear 1 3 5")
-    == "! That list needs 2 coins in hand, and you have 1. Try a shorter one.\n"
-  stall.current_round().skip_turn()
-  expect stall.ask("ann", "thump k l") == no_coins_advice
-  expect stall.ask("ann", "overhear 1 5").ends_with("That cost 1 coin. You have 0 coins left.\n")
+  stall.expect_refusal(
+    "ann",
+    "overhear 1 2 3",
+    "That list needs 2 coins in hand, and you have 1. Try a shorter one.",
+  )
+  stall.expect_refusal("ann", "thump k l", no_coins_advice)
+  expect stall.ask("ann", "overhear 1 3").ends_with("That cost 1 coin. You have 0 coins left.\n")
 }
 
 test "a shopper with no coins isn't told to try a shorter list" {
-  var stall = stall_with_poor_ann([0, 2, 1])
-  stall.current_round().skip_turn()
+  var stall = stall_in_round([0, 2, 1] + all_melons[3..])
+  stall.make_ann_poor(["a b", "b c", "a c"])
   expect stall.ask("ann", "thump k l").contains("You have 0 coins left.")
-  expect stall.ask("ann", each("overhear 3 5", "overhear 3")) == no_coins_advice
+  stall.expect_refusal("ann", each("overhear 2 3", "overhear 2"), no_coins_advice)
 }
 
 // The different pairs among these thumps that a look shows no answer for.
@@ -195,7 +223,7 @@ test "a refused list's advice agrees with what the shopper can see, and is worth
   for _ in 0..200 {
     rng.shuffle(edit ranking)
     few_coins = rng.below(6)  // A shopper who overheard any sooner would have little left to ask.
-    var stall = stall_with(ranking)
+    var stall = stall_in_round(ranking)
     for _ in 0..40 {
       seat = stall.current_round().turn else panic("nobody buys")
       name = stall.names()[seat]
@@ -223,7 +251,7 @@ test "a refused list's advice agrees with what the shopper can see, and is worth
         == if is_shorter_worthwhile {
           "! That list needs {needed} coins in hand, and you have {coins}. Try a shorter one.\n"
         } else {
-          no_coins_advice
+          "! {no_coins_advice}\n"
         }
     }
   }
@@ -232,14 +260,14 @@ test "a refused list's advice agrees with what the shopper can see, and is worth
 }
 
 test "neither a watcher nor a buyer can overhear a list" {
-  var stall = stall_after()
+  var stall = stall_in_round(thumps: six_pairs)
   _ = stall.ask("ann", "buy a")
   _ = stall.news("cy")
-  stall.expect_refusal(each("ann", "cy"), "overhear 2 4", :not_shopping)
+  stall.expect_refusal(each("ann", "cy"), "overhear 2 4", "You aren't shopping in this round.")
 }
 
 test "a look shows only the answers that the viewer knows" {
-  var stall = stall_with()
+  var stall = stall_in_round()
   _ = stall.ask("ann", "thump a b")
   _ = stall.ask("bob", "thump b c")
   _ = stall.ask("ann", "buy l")
@@ -258,7 +286,7 @@ test "a look shows only the answers that the viewer knows" {
 }
 
 test "a look fills in a rival's thump once the viewer could work it out" {
-  var stall = stall_with()
+  var stall = stall_in_round()
   _ = stall.ask("ann", "thump a b")
   _ = stall.ask("bob", "thump a c")
   expect stall.ask("ann", "look").contains("#2  A ? C  bob")
@@ -268,7 +296,7 @@ test "a look fills in a rival's thump once the viewer could work it out" {
 }
 
 test "the odds count what the shopper heard, and not what a rival did" {
-  var stall = stall_with()
+  var stall = stall_in_round()
   _ = stall.ask("ann", "thump a b")
   expect stall.ask("bob", "odds").starts_with("Rankings that fit what you've heard: 479,001,600\n")
   _ = stall.ask("bob", "buy c")
@@ -286,7 +314,7 @@ test "the odds count what the shopper heard, and not what a rival did" {
 }
 
 test "the last purchase reveals the ranking, and who was wise or lucky" {
-  var stall = stall_with()
+  var stall = stall_in_round()
   _ = stall.ask("ann", "buy e")
   for other in "abcdfhijkl".chars { _ = stall.ask("bob", "thump g {other}") }
   expect stall.ask("bob", "buy g") == """
@@ -310,35 +338,33 @@ test "the last purchase reveals the ranking, and who was wise or lucky" {
 }
 
 test "equal scores tie, and a buyer who has left still counts" {
-  var stall = stall_with()
+  var stall = stall_in_round()
   _ = stall.ask("ann", "buy f")
   stall.leave("ann")
   expect stall.ask("bob", "buy g").contains("It's a tie: ann, bob.")
 }
 
 test "a lone shopper gets a score, but isn't called the winner" {
-  var stall = Stall("test")
-  stall.join("ann")
+  var stall = stall_of(["ann"])
   _ = stall.ask("ann", "start")
   results = stall.ask("ann", "buy a")
   expect results.contains("Score: ") and not results.contains("wins")
 }
 
 test "nobody wins without a melon" {
-  var stall = stall_with()
+  var stall = stall_in_round()
   stall.leave("bob")
   stall.leave("ann")
-  expect stall.take_outbox("cy").text.contains("and went home with nothing.\nNobody wins.\n")
+  expect stall.news("cy").contains("and went home with nothing.\nNobody wins.\n")
 }
 
 test "whatever the order of play, each player is told their own wish and acts for themselves" {
   for _ in 0..20 {
-    var stall = Stall("test")
-    for name in ["ann", "bob", "cy"] { stall.join("{name}") }
+    var stall = stall_of(["ann", "bob", "cy"])
     stall.act("ann", :start)
     shoppers = copy stall.current_round().shoppers
     for shopper in shoppers {
-      expect stall.take_outbox(shopper.name).text.contains("You want rank {shopper.wants} ")
+      expect stall.news(shopper.name).contains("You want rank {shopper.wants} ")
     }
 
     expect stall.ask(shoppers[1].name, "buy a") == "! It isn't your turn.\n"
@@ -349,32 +375,20 @@ test "whatever the order of play, each player is told their own wish and acts fo
 }
 
 test "nobody can restart a round that's under way" {
-  var stall = stall_with()
+  var stall = stall_in_round()
   expect stall.ask(each("ann", "cy"), "start") == "! A round is under way.\n"
 }
 
 test "a visitor who never reads is cut off, and the others aren't" {
-  var stall = stall_with()
+  var stall = stall_in_round()
   for _ in 0..1000 { stall.act("cy", :look) }
   outbox = stall.take_outbox("cy")
   expect outbox.is_last and outbox.text.size < max_outbox_size + 100
   expect not stall.take_outbox("ann").is_last
 }
 
-// Nobody has any news waiting.
-fn stall_of(people: [Name], regulars: RegularCount) -> Stall {
-  var stall = Stall("test")
-  for name in people { stall.join(name) }
-  stall.act(people[0], :regulars(regulars))
-  for name in people { _ = stall.take_outbox(name) }
-
-  stall
-}
-
-fn Stall.news(edit self, name: Str) -> Text { @take_outbox(name).text }
-
 test "regulars take the first free names, and the newest leaves first" {
-  var stall = stall_of(["mabel", "bob"], 0)
+  var stall = stall_of(["mabel", "bob"])
   stall.act("bob", :regulars(2))
   expect stall.news(each("mabel", "bob")) == "otis arrives.\npearl arrives.\n"
   expect stall.join("otis") fails :name_taken
@@ -440,10 +454,6 @@ test "regulars aren't company for the clock, and don't keep a stall open" {
   expect stall.is_deserted()
 }
 
-fn Stall.let_regulars_move(edit self) {
-  while @regular_to_move() is not none { @move_regular() }
-}
-
 test "regulars play on to the results, and only then make room for those who watched" {
   var stall = stall_of(["ann"], 5)
   stall.act("ann", :start)
@@ -488,14 +498,14 @@ fn told_to_others(take stall: Stall, pairs: [(Melon, Melon)]) -> (Text, Text) {
   }
 
   stall.act("bob", :play(:overhear(1)))
-  (stall.take_outbox("ann").text, stall.take_outbox("cy").text)
+  (stall.news("ann"), stall.news("cy"))
 }
 
 test "what others are told doesn't depend on a shopper's answers or wish" (seed: u8) {
   var rng = random.new(seed), other = all_melons
   rng.shuffle(edit other[2..])
   pairs: List<(Melon, Melon)> = [(2, 3), (5, 4), (6, 11), (3, 9)]
-  expect told_to_others(stall_with(), pairs) == told_to_others(stall_with(other, 9), pairs)
+  expect told_to_others(stall_in_round(), pairs) == told_to_others(stall_in_round(other, 9), pairs)
 }
 
 type Person = ann | bob | cy
@@ -513,8 +523,7 @@ fn Stall.undergo(edit self, event: Event) {
 }
 
 test "the turn always belongs to somebody present, and time ends any round" (events: [Event; 30]) {
-  var stall = stall_with()
-  stall.begin_turn()
+  var stall = stall_in_round()
   late = Clock.monotonic() + 1h
   for event in events {
     stall.undergo(event)
@@ -594,7 +603,7 @@ fn told_at_twin_stalls(viewer: Person, seed: u64, event_count: Int) -> Text {
     has_ended = stall.round is not none and next.round is none
     (stall, twin) = (next, next_twin)
     if not stall.names().has(viewer.name) { continue }
-    (here, there) = (stall.take_outbox(viewer.name).text, twin.take_outbox(viewer.name).text)
+    (here, there) = (stall.news(viewer.name), twin.news(viewer.name))
     news = here.cut_text("The melons are cut open!").0
     expect if has_ended {
       there.starts_with("{news}The melons are cut open!")
