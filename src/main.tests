@@ -18,6 +18,174 @@ fn join(name: Str) {
   expect send(name, "join {name}\n").contains("You're at the market stall.")
 }
 
+// Opens a connection with these bytes. Returns what follows the greeting, and whether it has ended.
+fn open_with(connection: Str, bytes: [u8]) -> (Text, Bool) {
+  reply = write_bytes(connection, bytes, 1s)
+  told = reply.bytes().utf8_lossy()
+  (told.cut_text("or `help`.\n").1 else panic("no greeting"), reply.is_closed())
+}
+
+// Starts a round for ann and bob, and returns their names in the order of play.
+fn start_pair() -> (Text, Text) {
+  join("ann")
+  join("bob")
+  is_ann_first = send("ann", "start\n").contains("Your turn")
+  expect receive("bob").contains("Your turn") != is_ann_first
+  if is_ann_first { ("ann", "bob") } else { ("bob", "ann") }
+}
+
+// Ann starts a round. Returns all that she's told up to her first turn.
+fn start_against(regulars: Int) -> Text {
+  join("ann")
+  told = send("ann", "regulars {regulars}\nstart\n") + receive("ann")
+  expect told.ends_with("Your turn: thump two melons, or buy one.\n")
+  told
+}
+
+// The shoppers take turns to make thumps that are news to both, even once they're overheard.
+fn thump_in_turn(first: Str, second: Str, count: Int) {
+  for at, melon in "bcdefghijkl"[..count].char_list() {
+    expect send(if at % 2 == 0 { first } else { second }, "thump a {melon}\n").contains(" thumps ")
+  }
+
+  _ = (receive(first), receive(second))
+}
+
+const byte_order_mark: List<u8> = [0xEF, 0xBB, 0xBF]
+const option_code: List<u8> = [0xFF, 0xFD, 0x03]
+const not_a_command = "! That isn't a command. Connect again, and type `join NAME`.\n"
+
+type OptionVerb = u8 where 251 <= it <= 254
+type OptionByte = u8 where it != '\n'
+
+// Reading lines
+
+test "before joining, a mistyped or early command gets advice" with scenarios {
+  with_server(() => {
+    _ = receive("ann")
+    expect send("ann", "look\nthump\nbuy z\njoin a.b\n") == """
+      ! Type `join NAME` first.
+      ! Name two melons from A to L, as in `thump A B`.
+      ! Name one melon from A to L, as in `buy A`.
+      ! Type `join NAME` or `join NAME STALL`. A name is 1 to 16 letters or digits.
+
+      """
+    join("ann")
+  })
+}
+
+test "nonsense ends a stranger's connection, but not a player's" with scenarios {
+  with_server(() => {
+    expect write_bytes("stranger", "EHLO there\njoin eve\n", 1s).is_closed()
+
+    join("ann")
+    expect send("ann", "\ndance\n") == "! That isn't a command. `help` lists them.\n"
+    expect send("ann", "{"x".repeat(5000)}\n") == "! That line is too long.\n"
+    expect send("ann", "join ann\n") == "! You're at a stall already.\n"
+  })
+}
+
+test "at a stall, `help` and `quit` take no more words, and a line may have 256 bytes"
+    with scenarios {
+  with_server(() => {
+    join("ann")
+    look = send("ann", "look\n")
+    expect send("ann", "help me\nquit now\n")
+      == "! That isn't a command. `help` lists them.\n".repeat(2)
+    expect send("ann", "{"look".pad_end(256)}\n") == look
+    expect send("ann", "{"look".pad_end(257)}\n") == "! That line is too long.\n"
+    expect send("ann", "look\n") == look and look.starts_with("You're at the market stall.")
+  })
+}
+
+test "clients who all send lines nonstop get every answer, in order" with scenarios {
+  with_server(() => {
+    answers = [
+      ("thump\n", "! Name two melons from A to L, as in `thump A B`.\n"),
+      ("\n", ""),
+      ("regulars 0\n", "The stall already has 0 regulars.\n"),
+      ("{"x".repeat(300)}\n", "! That line is too long.\n"),
+      ("odds\n", "! Type `start` to begin a round first.\n"),
+    ]
+    lines = answers.map(each => each.0).join("").repeat(20) + "quit\n"
+    expected = answers.map(each => each.1).join("").repeat(20) + "Goodbye.\n"
+    for i in 0..3 { _ = send("p{i}", "join ann stall{i}\n") }
+    replies = simulate(only: [], () => tasks.map_index(3, i => {
+      write_bytes_until("p{i}", lines, 1m, reply => reply.is_closed()).bytes().utf8_lossy()
+    }))
+
+    expect replies == List.filled(3, expected)
+  })
+}
+
+// Telnet's option codes and a byte-order mark
+
+test "a player can join after telnet's option codes or a byte-order mark" with scenarios {
+  with_server(() => {
+    codes = codec.from_hex("FFFB1FFFFB20FFFB18FFFB27FFFD01FFFB03FFFD03") else panic("bad hex")
+    expect open_with("ann", concat([codes, "join ann porch\r\n"])).0 == """
+      You're at the porch stall. Here now: ann.
+      Type `start` when everyone's here. You can play alone. For rivals, type `regulars N`.
+
+      """
+    (told, _) = open_with("bob", concat([byte_order_mark, "join bob porch\n"]))
+    expect told.starts_with("You're at the porch stall. Here now: ann, bob.\n")
+  })
+}
+
+test "after an option code, a blank line is still ignored, and HTTP still refused" with scenarios {
+  with_server(() => {
+    expect open_with("cy", concat([option_code, "\n"])) == ("", false)
+    expect send("cy", "join cy yard\n").starts_with("You're at the yard stall.")
+    expect open_with("web", concat([option_code, "GET / HTTP/1.1\r\n"])) == (not_a_command, true)
+  })
+}
+
+test "a first line is answered in the same way, whatever codes and mark come before it" (
+  codes: List<(OptionVerb, OptionByte)>,
+  mark_at: u8?,
+) with scenarios {
+  var parts = codes.first_items(70).map(((verb, option)) => concat([[u8(255), verb, option]]))
+  if mark_at is some(at) { parts.insert(Int(at) % (parts.size + 1), byte_order_mark) }
+  with_server(() => {
+    for line in ["join ann\n", "JOIN ann porch\r\n", "join\n", "help\n", "\n", "\r\n", "EHLO x\n"] {
+      plain = open_with("client", line)
+      close("client")
+      expect open_with("client", concat([parts.join([]), line])) == plain
+      close("client")
+    }
+  })
+}
+
+test "an option code may end in any byte but a newline, even a carriage return" with scenarios {
+  with_server(() => {
+    for option in 0..=255 {
+      expect open_with("client", [255, 253, u8(option), '\n'])
+        == if option == '\n' { (not_a_command, true) } else { ("", false) }
+      close("client")
+    }
+  })
+}
+
+test "nothing else is ignored, and nor is a code after the start of the first line" with scenarios {
+  with_server(() => {
+    for hex in ["FFFA03", "FFFF03", "FEFD03", "EFBB", "20FFFD03", "0AFFFD03", "0AEFBBBF"] {
+      before = codec.from_hex(hex) else panic("bad hex")
+      expect open_with(hex, concat([before, "join ann\n"])) == (not_a_command, true)
+    }
+  })
+}
+
+test "the codes and the mark count toward the line's 256 bytes" with scenarios {
+  with_server(() => {
+    line = concat([byte_order_mark, option_code, "quit".pad_end(250)])
+    expect open_with("fits", concat([line, "\r\n"])) == ("Goodbye.\n", true)
+    expect open_with("long", concat([line, " \r\n"])) == ("! That line is too long.\n", true)
+  })
+}
+
+// Coming and going
+
 test "players see who comes and goes at their own stall" with scenarios {
   with_server(() => {
     expect receive("ann").starts_with("Thumping for the Middle\n")
@@ -48,36 +216,68 @@ test "of seven who join at once, six get in" with scenarios {
   })
 }
 
-test "nonsense ends a stranger's connection, but not a player's" with scenarios {
+test "somebody who's turned away from a full stall can open another" with scenarios {
   with_server(() => {
-    expect write_bytes("stranger", "EHLO there\njoin eve\n", 1s).is_closed()
-
-    join("ann")
-    expect send("ann", "\ndance\n") == "! That isn't a command. `help` lists them.\n"
-    expect send("ann", "{"x".repeat(5000)}\n") == "! That line is too long.\n"
-    expect send("ann", "join ann\n") == "! You're at a stall already.\n"
+    for i in 0..6 { _ = send("p{i}", "join p{i} porch\n") }
+    _ = receive("zed")
+    expect send("zed", "join zed porch\n")
+      == "! That stall is full. Open another with `join NAME STALL`.\n"
+    expect send("zed", "join p0 porch\n")
+      == "! Somebody at that stall has that name. Try another.\n"
+    expect send("zed", "join zed yard\n").starts_with("You're at the yard stall. Here now: zed.\n")
   })
 }
 
-test "a shutdown doesn't wait for an idle player" with scenarios {
+test "somebody who's turned away from a busy stall can try again" with scenarios {
   with_server(() => {
     join("ann")
-    since = checkpoint()
-    send_sigterm()
-    expect since.exit_codes() == [0]
-    elapsed_ms = checkpoint().at - since.at
-    expect elapsed_ms < 1000
+    var reply = ""
+    for _ in 0..40 {
+      reply = send("bob", "join bob\n")
+      if reply.contains("! ") { break }
+      close("bob")
+    }
+
+    expect reply.contains("! Too many have just come and gone at that stall.")
+    wait(2s)
+    expect send("bob", "join bob\n").contains("Here now: ann, bob.")
   })
 }
 
-// Starts a round for ann and bob, and returns their names in the order of play.
-fn start_pair() -> (Text, Text) {
-  join("ann")
-  join("bob")
-  is_ann_first = send("ann", "start\n").contains("Your turn")
-  expect receive("bob").contains("Your turn") != is_ann_first
-  if is_ann_first { ("ann", "bob") } else { ("bob", "ann") }
+test "a stranger who keeps coming and going can't put a shopper out of the round" with scenarios {
+  set_time_limit(120s)
+  with_server(() => {
+    join("ann")
+    _ = send("ann", "start\n")
+
+    // Ann's client reads nothing for these few seconds.
+    for _ in 0..2000 {
+      _ = write_bytes("stranger", "join {"x".repeat(16)}\nquit\n", 2ms)
+      close("stranger")
+    }
+
+    news = receive("ann")
+    expect news.contains(" arrives.") and not news.contains("You fell too far behind.")
+    expect send("ann", "buy a\n").starts_with("ann buys A.\n")
+  })
 }
+
+test "a shopper who vanishes passes the turn, and their name doesn't unlock their secrets"
+    with scenarios {
+  with_server(() => {
+    (first, second) = start_pair()
+    _ = send(first, "thump a b\n")
+    _ = send(second, "thump c d\n")
+    close(first)
+    expect receive(second) == "{first} leaves.\nYour turn: thump two melons, or buy one.\n"
+
+    seen = send("impostor", "join {first}\noverhear 1\n")
+    expect seen.contains("#1  A ? B") and not seen.contains("You want")
+    expect seen.ends_with("! You aren't shopping in this round.\n")
+  })
+}
+
+// Playing a round
 
 test "everyone sees which pair was thumped, and can pay to overhear" with scenarios {
   with_server(() => {
@@ -89,15 +289,6 @@ test "everyone sees which pair was thumped, and can pay to overhear" with scenar
     expect send(second, "overhear 1\n") == "{second} overhears #1.\n{answer.replace("28", "29")}\n"
     expect receive(first) == "{second} overhears #1.\n"
   })
-}
-
-// The shoppers take turns to make thumps that are news to both, even once they're overheard.
-fn thump_in_turn(first: Str, second: Str, count: Int) {
-  for at, melon in "bcdefghijkl"[..count].char_list() {
-    expect send(if at % 2 == 0 { first } else { second }, "thump a {melon}\n").contains(" thumps ")
-  }
-
-  _ = (receive(first), receive(second))
 }
 
 test "a list has at most ten numbers, and a mistyped one costs nothing" with scenarios {
@@ -163,98 +354,39 @@ test "two who reach for a melon at once don't both get it" with scenarios {
   })
 }
 
-test "a shopper who vanishes passes the turn, and their name doesn't unlock their secrets"
-    with scenarios {
-  with_server(() => {
-    (first, second) = start_pair()
-    _ = send(first, "thump a b\n")
-    _ = send(second, "thump c d\n")
-    close(first)
-    expect receive(second) == "{first} leaves.\nYour turn: thump two melons, or buy one.\n"
-
-    seen = send("impostor", "join {first}\noverhear 1\n")
-    expect seen.contains("#1  A ? B") and not seen.contains("You want")
-    expect seen.ends_with("! You aren't shopping in this round.\n")
-  })
-}
-
-test "a turn passes after 90 seconds, and a free thump doesn't buy time" with scenarios {
-  with_server(() => {
-    (first, second) = start_pair()
-    _ = send(first, "thump a b\n")
-    _ = send(second, "thump c d\n")
-    wait(85s)
-    expect send(first, "thump b a\n").ends_with("It's still your turn.\n")
-    wait(6s)
-    expect receive(second).starts_with("{first} takes too long, and misses a turn.\nYour turn")
-  })
-}
-
-test "a round of silent shoppers ends by itself, and the next starts afresh" with scenarios {
-  with_server(() => {
-    _ = start_pair()
-    for _ in 0..2 {
-      wait(10m, jumps: 600)
-      heard = receive("bob")
-      expect heard.count("misses a turn.") == 4
-      expect heard.count("is out of this round.") == 2
-      expect heard.ends_with("Nobody wins.\nType `start` for another round.\n")
-      _ = send("bob", "start\n")
-    }
-  })
-}
-
-test "the clock only runs while somebody else is at the stall" with scenarios {
+test "a watcher can't make a move, or change the regulars" with scenarios {
   with_server(() => {
     join("ann")
     _ = send("ann", "start\n")
-    wait(10m)
-    expect receive("ann") == ""
-
     join("bob")
-    expect receive("ann") == "bob arrives.\nA turn may take 90 seconds.\n"
-    wait(91s)
-    expect receive("ann").contains("misses a turn.")
-
-    close("bob")
-    wait(10m)
-    expect receive("ann") == "bob leaves.\n"
+    expect send("bob", "odds\nthump a a\noverhear 9\nbuy a\n")
+      == "! You aren't shopping in this round.\n".repeat(4)
+    expect send("bob", "regulars 1\n") == "! A round is under way.\n"
+    expect send("bob", "regulars 6\n") == "! Give a number from 0 to 5, as in `regulars 2`.\n"
   })
 }
 
-test "a stranger who keeps coming and going can't put a shopper out of the round" with scenarios {
-  set_time_limit(120s)
+test "a buyer can still see their odds and wish, but can't shop" with scenarios {
   with_server(() => {
-    join("ann")
-    _ = send("ann", "start\n")
+    (first, second) = start_pair()
+    wish = send(first, "look\n").lines().first_where(line => line.starts_with("You want rank "))
+      else panic("no wish")
+    _ = send(first, "buy a\n")
+    _ = send(second, "thump b c\n")
+    _ = receive(first)
 
-    // Ann's client reads nothing for these few seconds.
-    for _ in 0..2000 {
-      _ = write_bytes("stranger", "join {"x".repeat(16)}\nquit\n", 2ms)
-      close("stranger")
-    }
-
-    news = receive("ann")
-    expect news.contains(" arrives.") and not news.contains("You fell too far behind.")
-    expect send("ann", "buy a\n").starts_with("ann buys A.\n")
+    rows = send(first, "odds\n").lines()
+    expect rows.size == 14 and rows[0] == "Rankings that fit what you've heard: 479,001,600"
+    expect rows[13] == "    A     39,916,800    8.3%   13.3  sold"
+    look = send(first, "look\n")
+    expect look.contains("#1  B ? C") and look.contains(wish)
+    expect send(first, "overhear 1\nbuy b\n") == "! You aren't shopping in this round.\n".repeat(2)
+    expect send(second, "thump a a\n") == "! Thump two different melons.\n"
+    expect send(second, "thump a b\n") == "! That melon has been sold.\n"
   })
 }
 
-test "somebody who's turned away from a busy stall can try again" with scenarios {
-  with_server(() => {
-    join("ann")
-    var reply = ""
-    for _ in 0..40 {
-      reply = send("bob", "join bob\n")
-      if reply.contains("! ") { break }
-      close("bob")
-    }
-
-    expect reply.contains("! Too many have just come and gone at that stall.")
-    wait(2s)
-    expect send("bob", "join bob\n").contains("Here now: ann, bob.")
-  })
-}
+// Regulars
 
 test "a player calls in regulars, and sends them away" with scenarios {
   with_server(() => {
@@ -307,14 +439,6 @@ test "of people who join while regulars are called, all get in and six are left"
     expect replies[1..].all(reply => reply.contains("You're at the market stall."))
     expect send("ann", "look\n").contains(", mabel (regular), otis (regular), pearl (regular).\n")
   })
-}
-
-// Ann starts a round. Returns all that she's told up to her first turn.
-fn start_against(regulars: Int) -> Text {
-  join("ann")
-  told = send("ann", "regulars {regulars}\nstart\n") + receive("ann")
-  expect told.ends_with("Your turn: thump two melons, or buy one.\n")
-  told
 }
 
 test "one person among regulars has no time limit, and can overhear them" with scenarios {
@@ -372,101 +496,60 @@ test "a stall closes with its regulars and its round when the last person leaves
   })
 }
 
-test "clients who all send lines nonstop get every answer, in order" with scenarios {
-  with_server(() => {
-    answers = [
-      ("thump\n", "! Name two melons from A to L, as in `thump A B`.\n"),
-      ("\n", ""),
-      ("regulars 0\n", "The stall already has 0 regulars.\n"),
-      ("{"x".repeat(300)}\n", "! That line is too long.\n"),
-      ("odds\n", "! Type `start` to begin a round first.\n"),
-    ]
-    lines = answers.map(each => each.0).join("").repeat(20) + "quit\n"
-    expected = answers.map(each => each.1).join("").repeat(20) + "Goodbye.\n"
-    for i in 0..3 { _ = send("p{i}", "join ann stall{i}\n") }
-    replies = simulate(only: [], () => tasks.map_index(3, i => {
-      write_bytes_until("p{i}", lines, 1m, reply => reply.is_closed()).bytes().utf8_lossy()
-    }))
+// Time limits
 
-    expect replies == List.filled(3, expected)
+test "a turn passes after 90 seconds, and a free thump doesn't buy time" with scenarios {
+  with_server(() => {
+    (first, second) = start_pair()
+    _ = send(first, "thump a b\n")
+    _ = send(second, "thump c d\n")
+    wait(85s)
+    expect send(first, "thump b a\n").ends_with("It's still your turn.\n")
+    wait(6s)
+    expect receive(second).starts_with("{first} takes too long, and misses a turn.\nYour turn")
   })
 }
 
-const byte_order_mark: List<u8> = [0xEF, 0xBB, 0xBF]
-const option_code: List<u8> = [0xFF, 0xFD, 0x03]
-const not_a_command = "! That isn't a command. Connect again, and type `join NAME`.\n"
-
-// Opens a connection with these bytes. Returns what follows the greeting, and whether it has ended.
-fn open_with(connection: Str, bytes: [u8]) -> (Text, Bool) {
-  reply = write_bytes(connection, bytes, 1s)
-  told = reply.bytes().utf8_lossy()
-  (told.cut_text("or `help`.\n").1 else panic("no greeting"), reply.is_closed())
-}
-
-test "a player can join after telnet's option codes or a byte-order mark" with scenarios {
+test "a round of silent shoppers ends by itself, and the next starts afresh" with scenarios {
   with_server(() => {
-    codes = codec.from_hex("FFFB1FFFFB20FFFB18FFFB27FFFD01FFFB03FFFD03") else panic("bad hex")
-    expect open_with("ann", concat([codes, "join ann porch\r\n"])).0 == """
-      You're at the porch stall. Here now: ann.
-      Type `start` when everyone's here. You can play alone. For rivals, type `regulars N`.
-
-      """
-    (told, _) = open_with("bob", concat([byte_order_mark, "join bob porch\n"]))
-    expect told.starts_with("You're at the porch stall. Here now: ann, bob.\n")
-  })
-}
-
-test "after an option code, a blank line is still ignored, and HTTP still refused" with scenarios {
-  with_server(() => {
-    expect open_with("cy", concat([option_code, "\n"])) == ("", false)
-    expect send("cy", "join cy yard\n").starts_with("You're at the yard stall.")
-    expect open_with("web", concat([option_code, "GET / HTTP/1.1\r\n"])) == (not_a_command, true)
-  })
-}
-
-type OptionVerb = u8 where 251 <= it <= 254
-type OptionByte = u8 where it != '\n'
-
-test "a first line is answered in the same way, whatever codes and mark come before it" (
-  codes: List<(OptionVerb, OptionByte)>,
-  mark_at: u8?,
-) with scenarios {
-  var parts = codes.first_items(70).map(((verb, option)) => concat([[u8(255), verb, option]]))
-  if mark_at is some(at) { parts.insert(Int(at) % (parts.size + 1), byte_order_mark) }
-  with_server(() => {
-    for line in ["join ann\n", "JOIN ann porch\r\n", "join\n", "help\n", "\n", "\r\n", "EHLO x\n"] {
-      plain = open_with("client", line)
-      close("client")
-      expect open_with("client", concat([parts.join([]), line])) == plain
-      close("client")
+    _ = start_pair()
+    for _ in 0..2 {
+      wait(10m, jumps: 600)
+      heard = receive("bob")
+      expect heard.count("misses a turn.") == 4
+      expect heard.count("is out of this round.") == 2
+      expect heard.ends_with("Nobody wins.\nType `start` for another round.\n")
+      _ = send("bob", "start\n")
     }
   })
 }
 
-test "an option code may end in any byte but a newline, even a carriage return" with scenarios {
+test "the clock only runs while somebody else is at the stall" with scenarios {
   with_server(() => {
-    for option in 0..=255 {
-      expect open_with("client", [255, 253, u8(option), '\n'])
-        == if option == '\n' { (not_a_command, true) } else { ("", false) }
-      close("client")
-    }
+    join("ann")
+    _ = send("ann", "start\n")
+    wait(10m)
+    expect receive("ann") == ""
+
+    join("bob")
+    expect receive("ann") == "bob arrives.\nA turn may take 90 seconds.\n"
+    wait(91s)
+    expect receive("ann").contains("misses a turn.")
+
+    close("bob")
+    wait(10m)
+    expect receive("ann") == "bob leaves.\n"
   })
 }
 
-test "nothing else is ignored, and nor is a code after the start of the first line" with scenarios {
+test "five silent minutes end a connection that hasn't joined" with scenarios {
   with_server(() => {
-    for hex in ["FFFA03", "FFFF03", "FEFD03", "EFBB", "20FFFD03", "0AFFFD03", "0AEFBBBF"] {
-      before = codec.from_hex(hex) else panic("bad hex")
-      expect open_with(hex, concat([before, "join ann\n"])) == (not_a_command, true)
-    }
-  })
-}
-
-test "the codes and the mark count toward the line's 256 bytes" with scenarios {
-  with_server(() => {
-    line = concat([byte_order_mark, option_code, "quit".pad_end(250)])
-    expect open_with("fits", concat([line, "\r\n"])) == ("Goodbye.\n", true)
-    expect open_with("long", concat([line, " \r\n"])) == ("! That line is too long.\n", true)
+    expect receive("ann").starts_with("Thumping for the Middle\n")
+    wait(5m - 3s)
+    expect receive("ann") == ""
+    reply = write_bytes_until("ann", "", 3s, so_far => so_far.is_closed())
+    expect reply.bytes().utf8_lossy() == "You've been quiet for too long. Goodbye.\n"
+    expect reply.is_closed()
   })
 }
 
@@ -490,85 +573,25 @@ test "help ends by saying how a round can be lost, and that's what happens" with
   })
 }
 
-test "before joining, a mistyped or early command gets advice" with scenarios {
-  with_server(() => {
-    _ = receive("ann")
-    expect send("ann", "look\nthump\nbuy z\njoin a.b\n") == """
-      ! Type `join NAME` first.
-      ! Name two melons from A to L, as in `thump A B`.
-      ! Name one melon from A to L, as in `buy A`.
-      ! Type `join NAME` or `join NAME STALL`. A name is 1 to 16 letters or digits.
+// Starting and stopping the server
 
-      """
-    join("ann")
+test "the server doesn't start without an address, or on a port that's in use" with scenarios {
+  with_server(() => {
+    no_address = scenarios.run_command("")
+    expect no_address.exit_code == 2 and no_address.stderr.contains("--listen is needed")
+    same_port = scenarios.run_command("--listen 127.0.0.1:8090")
+    expect same_port.exit_code == 1 and same_port.stdout == ""
   })
 }
 
-test "at a stall, `help` and `quit` take no more words, and a line may have 256 bytes"
-    with scenarios {
+test "a shutdown doesn't wait for an idle player" with scenarios {
   with_server(() => {
     join("ann")
-    look = send("ann", "look\n")
-    expect send("ann", "help me\nquit now\n")
-      == "! That isn't a command. `help` lists them.\n".repeat(2)
-    expect send("ann", "{"look".pad_end(256)}\n") == look
-    expect send("ann", "{"look".pad_end(257)}\n") == "! That line is too long.\n"
-    expect send("ann", "look\n") == look and look.starts_with("You're at the market stall.")
-  })
-}
-
-test "a watcher can't make a move, or change the regulars" with scenarios {
-  with_server(() => {
-    join("ann")
-    _ = send("ann", "start\n")
-    join("bob")
-    expect send("bob", "odds\nthump a a\noverhear 9\nbuy a\n")
-      == "! You aren't shopping in this round.\n".repeat(4)
-    expect send("bob", "regulars 1\n") == "! A round is under way.\n"
-    expect send("bob", "regulars 6\n") == "! Give a number from 0 to 5, as in `regulars 2`.\n"
-  })
-}
-
-test "a buyer can still see their odds and wish, but can't shop" with scenarios {
-  with_server(() => {
-    (first, second) = start_pair()
-    wish = send(first, "look\n").lines().first_where(line => line.starts_with("You want rank "))
-      else panic("no wish")
-    _ = send(first, "buy a\n")
-    _ = send(second, "thump b c\n")
-    _ = receive(first)
-
-    rows = send(first, "odds\n").lines()
-    expect rows.size == 14 and rows[0] == "Rankings that fit what you've heard: 479,001,600"
-    expect rows[13] == "    A     39,916,800    8.3%   13.3  sold"
-    look = send(first, "look\n")
-    expect look.contains("#1  B ? C") and look.contains(wish)
-    expect send(first, "overhear 1\nbuy b\n") == "! You aren't shopping in this round.\n".repeat(2)
-    expect send(second, "thump a a\n") == "! Thump two different melons.\n"
-    expect send(second, "thump a b\n") == "! That melon has been sold.\n"
-  })
-}
-
-test "somebody who's turned away from a full stall can open another" with scenarios {
-  with_server(() => {
-    for i in 0..6 { _ = send("p{i}", "join p{i} porch\n") }
-    _ = receive("zed")
-    expect send("zed", "join zed porch\n")
-      == "! That stall is full. Open another with `join NAME STALL`.\n"
-    expect send("zed", "join p0 porch\n")
-      == "! Somebody at that stall has that name. Try another.\n"
-    expect send("zed", "join zed yard\n").starts_with("You're at the yard stall. Here now: zed.\n")
-  })
-}
-
-test "five silent minutes end a connection that hasn't joined" with scenarios {
-  with_server(() => {
-    expect receive("ann").starts_with("Thumping for the Middle\n")
-    wait(5m - 3s)
-    expect receive("ann") == ""
-    reply = write_bytes_until("ann", "", 3s, so_far => so_far.is_closed())
-    expect reply.bytes().utf8_lossy() == "You've been quiet for too long. Goodbye.\n"
-    expect reply.is_closed()
+    since = checkpoint()
+    send_sigterm()
+    expect since.exit_codes() == [0]
+    elapsed_ms = checkpoint().at - since.at
+    expect elapsed_ms < 1000
   })
 }
 
@@ -582,14 +605,5 @@ test "a shutdown says goodbye to everyone, whether or not they've joined" with s
       expect reply.bytes().utf8_lossy() == "The market is closing. Goodbye.\n"
       expect reply.is_closed()
     }
-  })
-}
-
-test "the server doesn't start without an address, or on a port that's in use" with scenarios {
-  with_server(() => {
-    no_address = scenarios.run_command("")
-    expect no_address.exit_code == 2 and no_address.stderr.contains("--listen is needed")
-    same_port = scenarios.run_command("--listen 127.0.0.1:8090")
-    expect same_port.exit_code == 1 and same_port.stdout == ""
   })
 }

@@ -4,6 +4,33 @@ with Market = new()
 
 fn Place.news(self) -> Text { @take_outbox().text }
 
+// Returns ann's and bob's places, in a round with four regulars.
+fn start_with_regulars() -> List<Place> {
+  places = [join("test", "ann"), join("test", "bob")]
+  places[0].act(:regulars(4))
+  places[0].act(:start)
+  places
+}
+
+fn is_persons_turn() -> Bool {
+  shared_state.read(Market, state => state.stalls.at("test").regular_to_move() is none)
+}
+
+type Rival = bob | cy
+type Step = arrive(Rival) | depart(Rival) | act(Rival, Action)
+
+fn take_step(edit rivals: List<Place>, step: Step) {
+  match step {
+    :arrive(who) => rivals.push(join("test", "{who.name.repeat(5)}") catch _ { return })
+    :depart(who) => rivals.retain(place => not place.name.starts_with(who.name))
+    :act(who, action) => if rivals.first_where(place => place.name.starts_with(who.name))
+        is some(place) {
+      place.act(action) catch :too_busy {}
+      _ = place.news()
+    }
+  }
+}
+
 test "a stall lets in 30 arrivals at once, and then one every two seconds" {
   ann = join("porch", "ann")
   for _ in 0..29 {
@@ -48,18 +75,6 @@ test "nothing is kept of a deserted stall" {
   expect shared_state.read(Market, state => state.stalls.size() + state.arrivals.size()) == 0
 }
 
-// Returns ann's and bob's places, in a round with four regulars.
-fn start_with_regulars() -> List<Place> {
-  places = [join("test", "ann"), join("test", "bob")]
-  places[0].act(:regulars(4))
-  places[0].act(:start)
-  places
-}
-
-fn is_persons_turn() -> Bool {
-  shared_state.read(Market, state => state.stalls.at("test").regular_to_move() is none)
-}
-
 test "regulars move within a second, however the turn comes to them" {
   tasks.cancel_when(
     () => for _ in 0..10 {
@@ -82,21 +97,6 @@ test "regulars move within a second, however the turn comes to them" {
     },
     run_stalls,
   )
-}
-
-type Rival = bob | cy
-type Step = arrive(Rival) | depart(Rival) | act(Rival, Action)
-
-fn take_step(edit rivals: List<Place>, step: Step) {
-  match step {
-    :arrive(who) => rivals.push(join("test", "{who.name.repeat(5)}") catch _ { return })
-    :depart(who) => rivals.retain(place => not place.name.starts_with(who.name))
-    :act(who, action) => if rivals.first_where(place => place.name.starts_with(who.name))
-        is some(place) {
-      place.act(action) catch :too_busy {}
-      _ = place.news()
-    }
-  }
 }
 
 test "nothing that others do for a minute, however often, cuts off a shopper who isn't reading" (
