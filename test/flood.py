@@ -1,13 +1,12 @@
 #!/usr/bin/env python3
-"""Floods the built server while others play. PROGRAM is its path, and PORT is a free port."""
+"""Floods the built server while others play."""
 import asyncio
 import contextlib
 import itertools
-import os
 import re
-import subprocess
 
-PORT = int(os.environ["PORT"])
+import server
+
 FLOOD_SIZE = 200
 STALLS = (f"s{n}" for n in itertools.count())
 
@@ -36,7 +35,7 @@ class Client:
 
 @contextlib.asynccontextmanager
 async def connect():
-    reader, writer = await asyncio.open_connection("127.0.0.1", PORT)
+    reader, writer = await asyncio.open_connection(server.HOST, server.PORT)
     try:
         yield Client(reader, writer)
     finally:
@@ -149,22 +148,15 @@ async def no_flood_keeps_anybody_out():
 
     # A new command has to be tried too. Only keep_reconnecting can repeat `quit`.
     async with connect() as client:
-        listed = re.findall(r"^  (\w+)", await client.ask("help\nquit", "Goodbye."), re.MULTILINE)
+        listed = server.commands_in(await client.ask("help\nquit", "Goodbye."))
     tried = {word for _, routine in ROUTINES for word in routine.split()}
-    assert set(listed) - tried == {"quit"}, listed
+    assert listed - tried == {"quit"}, listed
 
 
 def main():
-    command = [os.environ["PROGRAM"], "--listen", f"127.0.0.1:{PORT}"]
-    server = subprocess.Popen(command, stdout=subprocess.PIPE, text=True)
-    try:
-        assert server.stdout.readline().startswith("listening on")
+    with server.running():
         asyncio.run(odds_keep_nobody_out())
         asyncio.run(no_flood_keeps_anybody_out())
-        server.terminate()
-        assert server.wait(10) == 0
-    finally:
-        server.kill()
 
 
 main()

@@ -1,16 +1,15 @@
 #!/usr/bin/env python3
-"""Plays against the built server, over real sockets. PROGRAM is its path, and PORT is a free port."""
+"""Plays against the built server, over real sockets."""
 import collections
 import concurrent.futures
 import functools
-import os
 import random
 import re
 import socket
-import subprocess
 import time
 
-PORT = int(os.environ["PORT"])
+import server
+
 MELONS = "ABCDEFGHIJKL"
 MAX_SECONDS = 0.01  # Every stall waits while the server answers one command.
 
@@ -20,7 +19,7 @@ class Player:
         self.name = name
         self.heard = set()  # Pairs of (riper, greener).
         self.coins = 30
-        self.socket = socket.create_connection(("127.0.0.1", PORT), timeout=30)
+        self.socket = socket.create_connection((server.HOST, server.PORT), timeout=30)
         self.lines = self.socket.makefile("r")
         self.ask(f"join {name} {stall}", "You're at")
 
@@ -196,7 +195,7 @@ def no_command_is_slow():
 
     # A new command has to be timed too.
     _, listing = Player("reader", "library").timed("help")
-    listed = set(re.findall(r"^  (\w+)", listing, re.MULTILINE))
+    listed = server.commands_in(listing)
     assert listed - {command for command, _ in tries} == {"join", "quit"}, listed
 
 
@@ -256,10 +255,7 @@ def regulars_keep_nobody_waiting():
 
 
 def main():
-    command = [os.environ["PROGRAM"], "--listen", f"127.0.0.1:{PORT}"]
-    server = subprocess.Popen(command, stdout=subprocess.PIPE, text=True)
-    try:
-        assert server.stdout.readline().startswith("listening on")
+    with server.running():
         full_round("full", with_lists=False)
         for n in range(5):
             full_round(f"lists{n}", with_lists=True)
@@ -267,10 +263,6 @@ def main():
         crowd()
         regulars_are_worth_beating()
         regulars_keep_nobody_waiting()
-        server.terminate()
-        assert server.wait(10) == 0
-    finally:
-        server.kill()
 
 
 main()
