@@ -441,6 +441,28 @@ test "of people who join while regulars are called, all get in and six are left"
   })
 }
 
+// No melon can be sold by ann's second turn, since a regular keeps asking while any is untried.
+test "the first round in README.md can be played as it's shown" with scenarios {
+  with_server(() => {
+    var thump_numbers = Set<Text>()
+    for _ in 0..30 {
+      _ = start_against(2)
+      told = send("ann", "thump A B\n") + receive("ann")
+      expect told.contains("You have 28 coins left.\n") and not told.contains(" buys ")
+      expect told.ends_with("Your turn: thump two melons, or buy one.\n")
+      thump_numbers.add(told.cut(':').0)
+
+      expect send("ann", "overhear 2\n").contains(" sounds deeper than ")
+      expect send("ann", "odds\n").starts_with("Rankings that fit what you've heard: ")
+      results = send("ann", "buy A\n") + receive("ann")
+      expect results.starts_with("ann buys A.\n") and results.ends_with("for another round.\n")
+      close("ann")
+    }
+
+    expect thump_numbers.size == 3  // Ann has had each place in the order of play.
+  })
+}
+
 test "one person among regulars has no time limit, and can overhear them" with scenarios {
   with_server(() => {
     expect not start_against(2).contains("seconds")
