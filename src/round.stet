@@ -231,9 +231,12 @@ pub fn Round.overhear_list(edit self, seat: Seat, numbers: [Int]) -> List<Overhe
   var overheard = List<Overheard>()
   for at, number in numbers {
     invariant overheard.size == at and @thumps == old @thumps and @ranking == old @ranking
+
+    // What the function claims of the whole list holds of the part that's been heard.
     invariant has_answered(self, seat, numbers, overheard)
-    invariant is_priced_fairly(was.heard, overheard)
-    invariant has_paid_for(old self, self, seat, overheard)
+      and is_priced_fairly(was.heard, overheard)
+      and has_paid_for(old self, self, seat, overheard)
+
     invariant was.coins - @shoppers[seat].coins
       <= overhearing_price * open_pairs_among(was, @thumps, numbers, at)
 

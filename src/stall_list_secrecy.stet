@@ -61,7 +61,6 @@ fn hear_list_at_both(
   prove told_alike(a, b, viewer)
   spec are_alike = know_alike(a, b, viewer) and paid.0 == paid.1
   proof if are_alike and name == viewer and a.round is some(one) and b.round is some(other) {
-    prove here.size == there.size
     if here.size > 0 { same_answers(one, other, seat, numbers, here, there) }
   }
 

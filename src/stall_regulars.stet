@@ -105,9 +105,4 @@ pub fn Stall.move_regular(edit self) {
     unfold Stall.act
     unfold Stall.play
   }
-
-  prove if keeps_moving(old self) and chosen is :thump(_, _) { has_got_on(old self, self) } by {
-    unfold Stall.act
-    unfold Stall.play
-  }
 }

@@ -207,14 +207,12 @@ fn look_at_both(edit a: Stall, edit b: Stall, viewer: Str, name: Str) {
 
   a.act(name, :look)
   b.act(name, :look)
-  prove told_alike(a, b, viewer) by { unfold Stall.act }
 }
 
 fn set_regulars_at_both(edit a: Stall, edit b: Stall, viewer: Str, name: Str, count: RegularCount) {
   proved require know_alike(a, b, viewer) and told_alike(a, b, viewer)
   claim told_alike(a, b, viewer)
 
-  proof same_place(a, b, viewer, name)
   prove a.names() == b.names()
   a.act(name, :regulars(count))
   b.act(name, :regulars(count))
@@ -334,10 +332,10 @@ proof fn same_listener(a: Stall, b: Stall, viewer: Str, name: Str) {
       and (name != viewer or one.shoppers[seat] == other.shoppers[seat])
   }
 
-  same_place(a, b, viewer, name)
   if a.round is some(one)
       and b.round is some(other)
       and a.visitors.first_where(visitor => visitor.name == name)?.seat is some(seat) {
+    // Each stall has its own ranking, so this is needed of both.
     deductions_are_true(one, seat)
     deductions_are_true(other, seat)
   }
